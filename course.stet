@@ -1,0 +1,73 @@
+// The whole-tick side of a run: where it is, where it has to stop, and how a step fits in between.
+
+import sorted
+
+pub type Course {
+  pub readonly start: Int,
+  pub readonly position: Int,
+  pub readonly end: Int,
+  stops: sorted.SortedMap<Int, ()>,
+}
+  claim @start <= @position <= @end and @end - @start <= Int.max_value()
+  claim @stops.is_valid()
+  claim every entry in @stops.entries() { entry.key > @position }
+
+// Whether the run still has to land on this tick.
+pub spec fn Course.is_stop(self, tick: Int) -> Bool {
+  @position < tick <= @end and (tick == @end or @stops.has(tick))
+}
+
+pub fn Course.new(start: Int, end: Int) -> Course {
+  proved require start <= end, end - start <= Int.max_value()
+
+  claim result.start == start and result.position == start and result.end == end
+  claim every tick: Int { result.is_stop(tick) == (start < tick and tick == end) }
+
+  Course { start, position: start, end, stops: sorted.SortedMap.new() }
+}
+
+// The nearest tick that the run has to land on, which is the end if there's no stop before it.
+pub fn Course.next_stop(self) -> Int {
+  claim if @position < @end { @is_stop(result) } else { result == @end }
+  claim every tick: Int {
+    if @is_stop(tick) { result <= tick }
+  }
+
+  if @stops.first() is some(stop) { min(stop.key, @end) } else { @end }
+}
+
+pub fn Course.add_stop(edit self, stop: Int) {
+  proved require stop > @position
+
+  claim @start == old @start and @position == old @position and @end == old @end
+  claim every tick: Int {
+    @is_stop(tick) == ((old self).is_stop(tick) or (tick == stop and stop <= @end))
+  }
+
+  _ = @stops.put(stop, ())
+}
+
+pub fn Course.advance(edit self, to: Int) {
+  proved require @position < to <= @next_stop()
+
+  claim @start == old @start and @position == to and @end == old @end
+  claim every tick: Int { @is_stop(tick) == ((old self).is_stop(tick) and tick != to) }
+
+  _ = @stops.remove(to)
+  @position = to
+}
+
+// Divides a distance into as few steps as `longest` allows, as equal as whole ticks can be, and
+// returns the first one's length. Going at full length instead could leave a sliver before the
+// stop.
+pub fn even_step(distance: Int, longest: Int) -> Int {
+  proved require distance >= 1, longest >= 1
+
+  claim 1 <= result <= min(distance, longest)
+  claim (result == distance) == (distance <= longest)
+
+  // A step that doesn't land is over half of what's allowed, and leaves about as much again.
+  claim if result < distance { 2 * result > longest and distance - result >= result - 1 }
+
+  distance.ceil_div(distance.ceil_div(longest))
+}
