@@ -1,0 +1,77 @@
+// Chooses how long a step may be, from how the last ones went. Floats only propose a length. The
+// bounds that the rules depend on are then applied in whole ticks.
+
+import ./accuracy { Cause, Reading }
+import ./settings { Settings }
+
+// The range of a retry's length, as a fraction of the rejected one. A huge error says little about
+// the right length, and a retry that's barely shorter is likely to be rejected too.
+const shortest_retry = 0.1
+const longest_retry = 0.9
+
+// The fraction to retry at when there's no error to go by.
+const blind_retry = 0.25
+
+// An error that would allow more than this many times the length is too small to learn from.
+const max_headroom = 10.0
+
+pub type Pace {
+  pub readonly settings: Settings,
+  pub readonly longest: Int,
+  // `longest` before it was rounded down. Without the fraction, a step of one tick couldn't grow
+  // by less than double.
+  wanted: F64,
+}
+  claim 1 <= @settings.min_step <= @longest <= @settings.max_step
+
+pub fn Pace.new(settings: Settings) -> Pace {
+  proved require 1 <= settings.min_step <= settings.max_step
+
+  claim identical(result.settings, settings)
+
+  longest = settings.first_step.clamp(settings.min_step, settings.max_step)
+  Pace { settings, longest, wanted: F64(longest) }
+}
+
+pub fn Pace.note_accepted(edit self, ticks: Int, worst: Reading) {
+  claim identical(@settings, old @settings)
+
+  // The error of a step that a stop cut this short may be all rounding noise, and scaling that up
+  // to the full length would make the run crawl.
+  if ticks <= @longest / 2 { return }
+
+  headroom = min(@ideal_length(ticks, worst) / @wanted, max_headroom)
+  @aim_for(@wanted * min(headroom, @settings.max_growth), @settings.max_step)
+}
+
+pub fn Pace.note_rejected(edit self, ticks: Int, cause: Cause) {
+  proved require @settings.min_step < ticks <= @longest
+
+  claim identical(@settings, old @settings)
+  claim @longest < ticks
+
+  fraction = match cause {
+    :over_tolerance(worst) => {
+      (@ideal_length(ticks, worst) / F64(ticks)).clamp(shortest_retry, longest_retry)
+    }
+    :not_finite(_) => blind_retry
+  }
+
+  @aim_for(F64(ticks) * fraction, ticks - 1)
+}
+
+// The length that would have met the tolerance with the margin that `safety` asks for. It's
+// infinite if there was no error.
+fn Pace.ideal_length(self, ticks: Int, worst: Reading) -> F64 {
+  F64(ticks) * @settings.safety * worst.ratio.pow(-1.0 / @settings.error_order)
+}
+
+fn Pace.aim_for(edit self, length: F64, at_most: Int) {
+  proved require @settings.min_step <= at_most <= @settings.max_step
+
+  claim identical(@settings, old @settings)
+  claim @longest <= at_most
+
+  @longest = length.to_int_clamped(@settings.min_step, at_most)
+  @wanted = min(max(length, F64(@settings.min_step)), F64(at_most))
+}

@@ -1,0 +1,135 @@
+// With an order of 1 and no margin, half the tolerance asks for twice the length.
+const plain = Settings { error_order: 1.0, first_step: 1000, safety: 1.0 }
+
+// So far off that evening out the approach to it changes no step.
+const far = 1 << 60
+
+fn Controller.step(self) -> Step { @next_step() else panic("the run has ended") }
+
+// Judges the next step by one error, with a tolerance of 1.
+fn Controller.report(edit self, error: F64) -> Verdict { @judge(@step(), [error], [1.0]) }
+
+// The length of the step that follows each error.
+fn Controller.lengths_after(edit self, errors: [F64]) -> List<Int> {
+  var lengths = List<Int>()
+  for error in errors {
+    _ = @report(error)
+    lengths.push(@step().ticks())
+  }
+
+  lengths
+}
+
+test "a step within tolerance moves the run, and sets the next length" {
+  var run = Controller(-300, far, plain)
+  expect run.report(0.5) == :accepted(Reading { component: 0, ratio: 0.5 })
+  expect run.position() == 700 and run.covered() == 1000
+  expect run.step().ticks() == 2000
+}
+
+test "the order and the margin scale the next length" {
+  var run = Controller(0, far, Settings { error_order: 2.0, first_step: 1000, safety: 0.75 })
+  expect run.lengths_after([0.25]) == [1500]
+}
+
+test "growth is held to max_growth and max_step" {
+  var run = Controller(0, far, Settings { ..plain, max_growth: 2.0, max_step: 5000 })
+  expect run.lengths_after([0.0, 0.0, 0.0, 0.0]) == [2000, 4000, 5000, 5000]
+}
+
+test "first_step is brought within the bounds" {
+  expect Controller(0, far, Settings { ..plain, max_step: 10 }).step().ticks() == 10
+  expect Controller(0, far, Settings { ..plain, min_step: 5000 }).step().ticks() == 5000
+}
+
+test "a step of one tick can grow a little at a time" {
+  var run = Controller(0, far, Settings { ..plain, first_step: 1, max_growth: 1.5 })
+  expect run.lengths_after([0.0, 0.0, 0.0, 0.0]) == [1, 2, 3, 5]
+}
+
+test "a retry is as short as the error asks, within a tenth and nine tenths" {
+  (error, retry) = each((2.0, 500), (1.0000001, 900), (1e300, 100), (F64.nan(), 250))
+  var run = Controller(0, far, plain)
+  expect run.report(error) is :rejected(_)
+  expect run.position() == 0 and run.step().ticks() == retry
+}
+
+test "a run is stuck once min_step has been tried, and stays so" {
+  var run = Controller(7, far, Settings { ..plain, min_step: 300 })
+  expect run.lengths_after([2.0, 2.0]) == [500, 300]
+  step = run.step()
+  cause: Cause = :over_tolerance(Reading { component: 1, ratio: 2.0 })
+  expect run.judge(step, [0.0, 2.0], [1.0, 1.0]) == :stuck(cause)
+  expect run.next_step() fails Stuck { position: 7, ticks: 300, .. }
+  expect run.judge(step, [0.0], [1.0]) fails :stale_step
+  expect "{Stuck { position: 7, ticks: 300, cause }}"
+    == "stuck at tick 7: component 1 is over its tolerance in a step of 300 ticks"
+}
+
+test "a run lands on each stop and on its end" {
+  var run = Controller(0, 3000, Settings { ..plain, max_step: 1000 }), ends = List<(Int, Bool)>()
+  for stop in [9000, 1100, 0, 1101] { run.add_stop(stop) }
+  while run.next_step() is some(step) {
+    _ = run.judge(step, [0.0], [1.0])
+    ends.push((step.to, step.ends_at_stop))
+  }
+
+  expect ends == [(550, false), (1100, true), (1101, true), (2051, false), (3000, true)]
+  expect run.add_stop(2999) fails :stop_is_behind(2999)
+}
+
+test "the noise in a tiny step between two stops doesn't slow the run" {
+  var run = Controller(0, far, plain)
+  run.add_stop(1)
+  expect run.lengths_after([0.01]) == [1000]
+}
+
+test "a step goes stale once it's judged, or has a stop inside it" {
+  var run = Controller(0, far, plain)
+  step = run.step()
+  match each(0..3) {
+    0 => _ = run.report(0.5)
+    1 => _ = run.report(2.0)
+    else => run.add_stop(999)
+  }
+
+  expect run.judge(step, [0.0], [1.0]) fails :stale_step
+}
+
+test "a stop that's added beyond a step doesn't spoil it" {
+  var run = Controller(0, far, plain)
+  step = run.step()
+  run.add_stop(1500)
+  expect run.judge(step, [0.0], [1.0]) is :accepted(_)
+}
+
+test "errors that can't be judged are refused" {
+  var run = Controller(0, far, plain)
+  expect run.judge(run.step(), [], []) fails :no_components
+  expect run.judge(run.step(), [0.0, 0.0], [1.0]) fails :sizes_differ
+  expect run.judge(run.step(), [0.0, 0.0], [1.0, -1.0]) fails :negative_tolerance(1)
+}
+
+test "a run may be empty, but can't go backward or be too long to count" {
+  expect Controller(5, 5, plain).next_step() is none
+  expect Controller(5, 4, plain) fails :bad_span
+  expect Controller(-1, Int.max_value(), plain) fails :bad_span
+}
+
+fn refusal(settings: Settings) -> Text {
+  _ = Controller(0, far, settings) catch misuse { return "{misuse}" }
+  "none"
+}
+
+test "a bad setting is named" {
+  bad = each(0.0, -1.0, F64.nan(), F64.infinity())
+  expect refusal(Settings { ..plain, error_order: bad })
+    == "error_order has to be finite and over 0"
+  expect refusal(Settings { ..plain, max_growth: bad + 1.0 })
+    == "max_growth has to be finite and over 1"
+  expect refusal(Settings { ..plain, safety: bad }) == "safety has to be over 0 and at most 1"
+  expect refusal(Settings { ..plain, first_step: 0 }) == "first_step has to be at least 1"
+  expect refusal(Settings { ..plain, min_step: 0 }) == "min_step has to be at least 1"
+  expect refusal(Settings { ..plain, min_step: 2, max_step: 1 })
+    == "max_step has to be at least min_step"
+}
