@@ -2,6 +2,7 @@
 // bounds that the rules depend on are then applied in whole ticks.
 
 import ./accuracy { Cause, Reading }
+import ./filter { History }
 import ./settings { Settings }
 
 // The range of a retry's length, as a fraction of the rejected one. A huge error says little about
@@ -15,12 +16,16 @@ const blind_retry = 0.25
 // An error that would allow more than this many times the length is too small to learn from.
 const max_headroom = 10.0
 
+// The least that an accepted step's length is multiplied by, however the filter extrapolates.
+const sharpest_cut = 0.2
+
 pub type Pace {
   pub readonly settings: Settings,
   pub readonly longest: Int,
   // `longest` before it was rounded down. Without the fraction, a step of one tick couldn't grow
   // by less than double.
   wanted: F64,
+  history: History,
 }
   claim 1 <= @settings.min_step <= @longest <= @settings.max_step
 
@@ -30,7 +35,7 @@ pub fn Pace.new(settings: Settings) -> Pace {
   claim identical(result.settings, settings)
 
   longest = settings.first_step.clamp(settings.min_step, settings.max_step)
-  Pace { settings, longest, wanted: F64(longest) }
+  Pace { settings, longest, wanted: F64(longest), history: History.new() }
 }
 
 pub fn Pace.note_accepted(edit self, ticks: Int, worst: Reading) {
@@ -40,8 +45,11 @@ pub fn Pace.note_accepted(edit self, ticks: Int, worst: Reading) {
   // to the full length would make the run crawl.
   if ticks <= @longest / 2 { return }
 
+  // The filter is told of the length that was wanted, and not the one that was evened out or
+  // rounded, so that it doesn't take the approach to a stop for a trend.
   headroom = min(@ideal_length(ticks, worst) / @wanted, max_headroom)
-  @aim_for(@wanted * min(headroom, @settings.max_growth), @settings.max_step)
+  factor = @history.add(@settings.filter, @wanted, headroom)
+  @aim_for(@wanted * factor.clamp(sharpest_cut, @settings.max_growth), @settings.max_step)
 }
 
 pub fn Pace.note_rejected(edit self, ticks: Int, cause: Cause) {

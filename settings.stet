@@ -1,5 +1,7 @@
 // What a caller can choose about a run. Lengths are in ticks.
 
+import ./filter { Filter }
+
 pub data Settings {
   // The power of the step's length that the error estimate grows with. It's 5 for Dormand-Prince
   // 5(4), 3 for Bogacki-Shampine 3(2), and 2 for the gap between a curve and its chord.
@@ -14,6 +16,7 @@ pub data Settings {
   max_growth: F64 = 5.0,
   // The fraction to aim for, of the length that would just meet the tolerance. It's in (0, 1].
   safety: F64 = 0.8,
+  filter: Filter = :balanced,
 }
 
 pub table Setting | rule: Str {

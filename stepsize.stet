@@ -9,11 +9,13 @@ pub module
 
 import ./accuracy
 import ./course { Course, even_step }
+import ./filter
 import ./pace { Pace }
 import ./settings as options
 
 pub type Settings = options.Settings
 pub type Setting = options.Setting
+pub type Filter = filter.Filter
 pub type Reading = accuracy.Reading
 pub type Cause = accuracy.Cause
 

@@ -32,6 +32,19 @@ test "the order and the margin scale the next length" {
   expect run.lengths_after([0.25]) == [1500]
 }
 
+test "one stray error moves the length less once there are others to go by" {
+  (filter, length) = each((Filter.balanced, 2297), (Filter.smooth, 1189), (Filter.predictive, 1587))
+  var run = Controller(0, far, Settings { ..plain, filter })
+  expect run.lengths_after([1.0, 1.0, 0.25]) == [1000, 1000, length]
+}
+
+test "the approach to a stop doesn't disturb the steps after it" {
+  var run = Controller(0, far, Settings { ..plain, filter: each(Filter.all) })
+  run.add_stop(3100)
+  for _ in 0..4 { _ = run.report(F64(run.step().ticks()) / 1000.5) }
+  expect run.position() == 3100 and run.step().ticks() == 1000
+}
+
 test "growth is held to max_growth and max_step" {
   var run = Controller(0, far, Settings { ..plain, max_growth: 2.0, max_step: 5000 })
   expect run.lengths_after([0.0, 0.0, 0.0, 0.0]) == [2000, 4000, 5000, 5000]
