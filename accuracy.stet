@@ -7,6 +7,7 @@ pub data Reading { component: Size, ratio: F64 }
 pub type Cause =
   | over_tolerance(Reading)  // Of the components that are over, this one is furthest.
   | not_finite(Size)         // This component's error is NaN or infinite, or its tolerance is NaN.
+  | not_converged
 
 // A step that passes comes with the component that was nearest to its tolerance.
 pub type Assessment = passed(Reading) | failed(Cause)
@@ -24,6 +25,7 @@ pub spec fn is_to_blame(cause: Cause, errors: [F64], tolerances: [F64]) -> Bool 
       and errors[component].abs() > tolerances[component]
     :not_finite(component) => component < min(errors.size, tolerances.size)
       and (not errors[component].is_finite() or tolerances[component].is_nan())
+    :not_converged => false
   }
 }
 

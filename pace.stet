@@ -19,6 +19,18 @@ const max_headroom = 10.0
 // The least that an accepted step's length is multiplied by, however the filter extrapolates.
 const sharpest_cut = 0.2
 
+// Limits growth for a number of accepted steps.
+type Brake { steps: Size, growth: F64 }
+
+const no_brake = Brake { steps: 0, growth: 1.0 }
+
+// A length that was just cut isn't raised again on the word of one error.
+const brake_after_error = Brake { steps: 1, growth: 1.0 }
+
+// Errors give no warning of a breakdown, and would lead straight back to the length that had one.
+// This takes eight steps to undo a blind retry.
+const brake_after_breakdown = Brake { steps: 8, growth: 1.2 }
+
 pub type Pace {
   pub readonly settings: Settings,
   pub readonly longest: Int,
@@ -26,6 +38,7 @@ pub type Pace {
   // by less than double.
   wanted: F64,
   history: History,
+  brake: Brake,
 }
   claim 1 <= @settings.min_step <= @longest <= @settings.max_step
 
@@ -35,7 +48,7 @@ pub fn Pace.new(settings: Settings) -> Pace {
   claim identical(result.settings, settings)
 
   longest = settings.first_step.clamp(settings.min_step, settings.max_step)
-  Pace { settings, longest, wanted: F64(longest), history: History.new() }
+  Pace { settings, longest, wanted: F64(longest), history: History.new(), brake: no_brake }
 }
 
 pub fn Pace.note_accepted(edit self, ticks: Int, worst: Reading) {
@@ -49,7 +62,13 @@ pub fn Pace.note_accepted(edit self, ticks: Int, worst: Reading) {
   // rounded, so that it doesn't take the approach to a stop for a trend.
   headroom = min(@ideal_length(ticks, worst) / @wanted, max_headroom)
   factor = @history.add(@settings.filter, @wanted, headroom)
-  @aim_for(@wanted * factor.clamp(sharpest_cut, @settings.max_growth), @settings.max_step)
+  var growth = @settings.max_growth
+  if @brake.steps > 0 {
+    growth = min(growth, @brake.growth)
+    @brake.steps -= 1
+  }
+
+  @aim_for(@wanted * factor.clamp(sharpest_cut, growth), @settings.max_step)
 }
 
 pub fn Pace.note_rejected(edit self, ticks: Int, cause: Cause) {
@@ -60,9 +79,14 @@ pub fn Pace.note_rejected(edit self, ticks: Int, cause: Cause) {
 
   fraction = match cause {
     :over_tolerance(worst) => {
+      @brake = brake_after_error
       (@ideal_length(ticks, worst) / F64(ticks)).clamp(shortest_retry, longest_retry)
     }
-    :not_finite(_) => blind_retry
+    :not_finite(_) | :not_converged => {
+      @brake = brake_after_breakdown
+      @history = History.new()  // This cut is no part of a trend in the errors.
+      blind_retry
+    }
   }
 
   @aim_for(F64(ticks) * fraction, ticks - 1)

@@ -38,6 +38,7 @@ Stuck is Shown {
     why = match @cause {
       :over_tolerance(worst) => "component {worst.component} is over its tolerance"
       :not_finite(component) => "component {component} isn't finite"
+      :not_converged => "the solver didn't converge"
     }
 
     "stuck at tick {@position}: {why} in a step of {@ticks.with_noun("tick", "ticks")}"
@@ -172,6 +173,17 @@ pub fn Controller.judge(edit self, step: Step, errors: [F64], tolerances: [F64])
     :passed(worst) => @accept(step, worst)
     :failed(cause) => @reject(step, cause)
   }
+}
+
+// Rejects a step whose solver didn't converge, and so has no errors to judge.
+pub fn Controller.report_not_converged(edit self, step: Step) -> Verdict fails Misuse {
+  claim succeeds == (old self).allows(step)
+  claim if fails { identical(self, old self) }
+  claim if succeeds { result is :rejected(:not_converged) | :stuck(:not_converged) }
+  claim if succeeds { @follows(old self, step, result) }
+
+  if not @allows(step) { fail :stale_step }
+  @reject(step, :not_converged)
 }
 
 fn Controller.accept(edit self, step: Step, worst: Reading) -> Verdict {

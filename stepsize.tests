@@ -146,3 +146,44 @@ test "a bad setting is named" {
   expect refusal(Settings { ..plain, min_step: 2, max_step: 1 })
     == "max_step has to be at least min_step"
 }
+
+test "the step after a retry is no longer than it" {
+  var run = Controller(0, far, plain)
+  expect run.lengths_after([2.0, 0.5, 0.5]) == [500, 500, 1000]
+}
+
+test "a step that didn't converge is retried at a quarter, and the length comes back slowly" {
+  var run = Controller(0, far, plain)
+  step = run.step()
+  expect run.report_not_converged(step) == :rejected(:not_converged)
+  expect run.report_not_converged(step) fails :stale_step
+  expect run.position() == 0 and run.step().ticks() == 250
+  expect run.lengths_after(List.filled(9, 0.0)) == [300, 360, 432, 518, 622, 746, 895, 1074, 2700]
+}
+
+test "a solver that never converges gets the run stuck" {
+  var run = Controller(0, far, plain), tried = List<Int>()
+  while not run.is_stuck() {
+    tried.push(run.step().ticks())
+    _ = run.report_not_converged(run.step())
+  }
+
+  expect tried == [1000, 250, 62, 15, 3, 1]
+  expect run.next_step() fails Stuck { position: 0, ticks: 1, cause: :not_converged }
+}
+
+test "a solver that only converges up to some length wastes few steps" {
+  var run = Controller(0, 1_000_000, Settings { ..plain, filter: each(Filter.all) })
+  var accepted = 0, wasted = 0
+  while run.next_step() is some(step) {
+    if step.ticks() > 700 {
+      _ = run.report_not_converged(step)
+      wasted += 1
+    } else {
+      _ = run.judge(step, [0.0], [1.0])
+      accepted += 1
+    }
+  }
+
+  expect wasted * 7 < accepted
+}
