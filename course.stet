@@ -2,11 +2,14 @@
 
 import sorted
 
+// At a discontinuity the process changes abruptly, so the steps before it say nothing of the next.
+pub type StopKind = plain | discontinuity
+
 pub type Course {
   pub readonly start: Int,
   pub readonly position: Int,
   pub readonly end: Int,
-  stops: sorted.SortedMap<Int, ()>,
+  stops: sorted.SortedMap<Int, StopKind>,
 }
   claim @start <= @position <= @end and @end - @start <= Int.max_value()
   claim @stops.is_valid()
@@ -36,7 +39,8 @@ pub fn Course.next_stop(self) -> Int {
   if @stops.first() is some(stop) { min(stop.key, @end) } else { @end }
 }
 
-pub fn Course.add_stop(edit self, stop: Int) {
+// A discontinuity stays one if a plain stop is added at the same tick.
+pub fn Course.add_stop(edit self, stop: Int, kind: StopKind) {
   proved require stop > @position
 
   claim @start == old @start and @position == old @position and @end == old @end
@@ -44,17 +48,18 @@ pub fn Course.add_stop(edit self, stop: Int) {
     @is_stop(tick) == ((old self).is_stop(tick) or (tick == stop and stop <= @end))
   }
 
-  _ = @stops.put(stop, ())
+  if kind is :discontinuity or not @stops.has(stop) { _ = @stops.put(stop, kind) }
 }
 
-pub fn Course.advance(edit self, to: Int) {
+// Returns the kind of the stop that was added at the new position, if one was.
+pub fn Course.advance(edit self, to: Int) -> StopKind? {
   proved require @position < to <= @next_stop()
 
   claim @start == old @start and @position == to and @end == old @end
   claim every tick: Int { @is_stop(tick) == ((old self).is_stop(tick) and tick != to) }
 
-  _ = @stops.remove(to)
   @position = to
+  @stops.remove(to)
 }
 
 // Divides a distance into as few steps as `longest` allows, as equal as whole ticks can be, and

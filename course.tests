@@ -3,7 +3,7 @@ fn walk(take course: Course, longest: Int) -> List<Int> {
   var lengths = List<Int>()
   while course.position < course.end {
     length = even_step(course.next_stop() - course.position, longest)
-    course.advance(course.position + length)
+    _ = course.advance(course.position + length)
     lengths.push(length)
   }
 
@@ -29,7 +29,7 @@ test "evening out costs no extra step, and the steps differ by a tick at most" {
 
 test "stops may come in any order, twice over, or at or after the end" {
   var course = Course.new(-10, 20)
-  for stop in [7, -9, 25, 7, 20, 0] { course.add_stop(stop) }
+  for stop in [7, -9, 25, 7, 20, 0] { course.add_stop(stop, :plain) }
   expect walk(course, 100) == [1, 9, 7, 13]
 }
 

@@ -19,6 +19,9 @@ const max_headroom = 10.0
 // The least that an accepted step's length is multiplied by, however the filter extrapolates.
 const sharpest_cut = 0.2
 
+// A restart divides the length by at least this.
+const restart_divisor = 10
+
 // Limits growth for a number of accepted steps.
 type Brake { steps: Size, growth: F64 }
 
@@ -39,6 +42,7 @@ pub type Pace {
   wanted: F64,
   history: History,
   brake: Brake,
+  is_fresh: Bool,  // No step has been accepted since the start or a restart.
 }
   claim 1 <= @settings.min_step <= @longest <= @settings.max_step
 
@@ -48,11 +52,20 @@ pub fn Pace.new(settings: Settings) -> Pace {
   claim identical(result.settings, settings)
 
   longest = settings.first_step.clamp(settings.min_step, settings.max_step)
-  Pace { settings, longest, wanted: F64(longest), history: History.new(), brake: no_brake }
+  Pace {
+    settings,
+    longest,
+    wanted: F64(longest),
+    history: History.new(),
+    brake: no_brake,
+    is_fresh: true,
+  }
 }
 
 pub fn Pace.note_accepted(edit self, ticks: Int, worst: Reading) {
   claim identical(@settings, old @settings)
+
+  @is_fresh = false
 
   // The error of a step that a stop cut this short may be all rounding noise, and scaling that up
   // to the full length would make the run crawl.
@@ -90,6 +103,24 @@ pub fn Pace.note_rejected(edit self, ticks: Int, cause: Cause) {
   }
 
   @aim_for(F64(ticks) * fraction, ticks - 1)
+}
+
+// Forgets what the errors have shown, and goes on with a fraction of the step that was planned.
+// Nothing more is known than at the start, so the step is no longer than the first one either.
+pub fn Pace.restart(edit self, planned: Int) {
+  proved require planned <= @longest
+
+  claim identical(@settings, old @settings)
+  claim @longest <= old @longest
+
+  // Several events at one tick are one discontinuity.
+  if @is_fresh { return }
+
+  longest = max(min(planned / restart_divisor, @settings.first_step), @settings.min_step)
+  @aim_for(F64(longest), longest)
+  @history = History.new()
+  @brake = no_brake
+  @is_fresh = true
 }
 
 // The length that would have met the tolerance with the margin that `safety` asks for. It's

@@ -101,15 +101,31 @@ pub fn Controller.is_stuck(self) -> Bool { @stuck is not none }
 // has already met one at its position, and never gets to one after its end.
 pub fn Controller.add_stop(edit self, tick: Int) fails Misuse {
   claim fails == (tick < old @position())
-  claim if fails { identical(self, old self) }
-  claim @stays_put(old self) and @is_stuck() == old @is_stuck()
-  claim every other: Int {
-    @is_stop(other)
-      == ((old self).is_stop(other) or (other == tick and @position() < tick <= @end()))
-  }
+  claim if fails { identical(self, old self) } else { @gains_stop(old self, tick) }
 
   if tick < @course.position { fail :stop_is_behind(tick) }
-  if tick > @course.position { @course.add_stop(tick) }
+  if tick > @course.position { @course.add_stop(tick, :plain) }
+}
+
+// Adds a stop at which the run restarts: it forgets the errors so far, and goes on with a tenth of
+// the step that it had planned, or first_step if that's less. For a discontinuity that you only
+// find on getting there, pass the run's position.
+pub fn Controller.add_discontinuity(edit self, tick: Int) fails Misuse {
+  claim fails == (tick < old @position())
+  claim if fails { identical(self, old self) } else { @gains_stop(old self, tick) }
+
+  if tick < @course.position { fail :stop_is_behind(tick) }
+  if tick > @course.position { @course.add_stop(tick, :discontinuity) } else { @restart() }
+}
+
+fn Controller.restart(edit self) {
+  if @course.position < @course.end { @pace.restart(@planned_ticks()) }
+}
+
+fn Controller.planned_ticks(self) -> Int {
+  proved require @course.position < @course.end
+
+  even_step(@course.next_stop() - @course.position, @pace.longest)
 }
 
 // Returns the step to try, or none once the run is at its end. A stuck run fails, so that no loop
@@ -138,9 +154,8 @@ pub fn Controller.next_step(self) -> Step? fails Stuck {
   from = @course.position
   if from == @course.end { return none }
 
-  stop = @course.next_stop()
-  to = from + even_step(stop - from, @pace.longest)
-  Step { from, to, ends_at_stop: to == stop }
+  to = from + @planned_ticks()
+  Step { from, to, ends_at_stop: to == @course.next_stop() }
 }
 
 // Accepts a step if every component's error is finite and, ignoring its sign, within its tolerance.
@@ -190,7 +205,7 @@ fn Controller.accept(edit self, step: Step, worst: Reading) -> Verdict {
   proved require @allows(step)
 
   @pace.note_accepted(step.ticks(), worst)
-  @course.advance(step.to)
+  if @course.advance(step.to) == :discontinuity { @restart() }
   :accepted(worst)
 }
 
@@ -206,8 +221,8 @@ fn Controller.reject(edit self, step: Step, cause: Cause) -> Verdict {
   :rejected(cause)
 }
 
-// A step goes stale once it's judged, or if a stop is added inside it. One that's added beyond it
-// would only have evened it out differently, so the caller's work isn't thrown away for that.
+// A step goes stale once it's judged, if a stop is added inside it, or if a restart calls for a
+// shorter one. A stop beyond it would only have evened it out differently, so that doesn't count.
 fn Controller.allows(self, step: Step) -> Bool {
   @stuck is none
     and step.from == @course.position
@@ -233,6 +248,13 @@ pub spec fn Controller.stays_put(self, before: Controller) -> Bool {
     and @covered() == before.covered()
     and @end() == before.end()
     and @longest() <= before.longest()
+}
+
+// What adding a stop does to the run.
+pub spec fn Controller.gains_stop(self, before: Controller, stop: Int) -> Bool {
+  @stays_put(before) and @is_stuck() == before.is_stuck() and every tick: Int {
+    @is_stop(tick) == (before.is_stop(tick) or (tick == stop and @position() < stop <= @end()))
+  }
 }
 
 // What a verdict on a step does to the run.

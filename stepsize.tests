@@ -187,3 +187,45 @@ test "a solver that only converges up to some length wastes few steps" {
 
   expect wasted * 7 < accepted
 }
+
+test "a run lands on a discontinuity, and restarts at a tenth with no memory of its errors" {
+  var run = Controller(0, far, Settings { ..plain, filter: each(Filter.all) })
+  if each(false, true) { run.add_stop(4000) }
+  run.add_discontinuity(4000)
+  if each(false, true) { run.add_stop(4000) }
+  expect run.lengths_after([1.0, 1.0, 1.0, 1.0, 0.5, 0.5]) == [1000, 1000, 1000, 100, 200, 400]
+}
+
+test "a restart is no longer than first_step, and no shorter than min_step" {
+  (min_step, errors, length) = each((1, [0.0, 0.0], 1000), (600, [1.0, 1.0], 600))
+  var run = Controller(0, far, Settings { ..plain, min_step })
+  _ = run.lengths_after(errors)
+  run.add_discontinuity(run.position())
+  expect run.step().ticks() == length
+}
+
+test "a restart is cautious even where stops were setting the length" {
+  var run = Controller(0, far, plain)
+  run.add_discontinuity(100)
+  run.add_stop(200)
+  expect run.lengths_after([0.0]) == [10]
+}
+
+test "several discontinuities at one tick restart the run once" {
+  var run = Controller(0, far, plain)
+  run.add_discontinuity(0)
+  run.add_discontinuity(1000)
+  expect run.step().ticks() == 1000
+  expect run.lengths_after([1.0]) == [100]
+  run.add_discontinuity(1000)
+  expect run.step().ticks() == 100
+  expect run.add_discontinuity(999) fails :stop_is_behind(999)
+}
+
+test "a discontinuity at the end just ends the run" {
+  var run = Controller(0, 1000, plain)
+  run.add_discontinuity(1000)
+  _ = run.report(1.0)
+  run.add_discontinuity(1000)
+  expect run.next_step() is none
+}
