@@ -22,21 +22,30 @@ const sharpest_cut = 0.2
 // A restart divides the length by at least this.
 const restart_divisor = 10
 
-// Limits growth for a number of accepted steps.
-type Brake { steps: Size, growth: F64 }
-
-const no_brake = Brake { steps: 0, growth: 1.0 }
-
-// A length that was just cut isn't raised again on the word of one error.
-const brake_after_error = Brake { steps: 1, growth: 1.0 }
-
 // Errors give no warning of a breakdown, and would lead straight back to the length that had one.
-// This takes eight steps to undo a blind retry.
-const brake_after_breakdown = Brake { steps: 8, growth: 1.2 }
+// So growth is held to this for enough steps to undo a blind retry.
+const growth_after_breakdown = 1.2
+const steps_after_breakdown = 8
+
+// What keeps a step from being longer.
+pub type Limit =
+  | component(Size)  // This component's error, in the last step or in one that was just rejected.
+  | not_converged    // A recent failure to converge.
+  | first_step
+  | restart
+  | growth  // The errors would allow much more, and the length is on its way up.
+  | max_step
+  | stop  // A stop, or the end, is nearer than a full step.
+
+// Holds growth back for a number of accepted steps after a rejection.
+type Brake { steps: Size, growth: F64, reason: Limit }
+
+const no_brake = Brake { steps: 0, growth: 1.0, reason: :growth }
 
 pub type Pace {
   pub readonly settings: Settings,
   pub readonly longest: Int,
+  pub readonly limit: Limit,
   // `longest` before it was rounded down. Without the fraction, a step of one tick couldn't grow
   // by less than double.
   wanted: F64,
@@ -55,6 +64,7 @@ pub fn Pace.new(settings: Settings) -> Pace {
   Pace {
     settings,
     longest,
+    limit: if settings.first_step > longest { :max_step } else { :first_step },
     wanted: F64(longest),
     history: History.new(),
     brake: no_brake,
@@ -75,13 +85,25 @@ pub fn Pace.note_accepted(edit self, ticks: Int, worst: Reading) {
   // rounded, so that it doesn't take the approach to a stop for a trend.
   headroom = min(@ideal_length(ticks, worst) / @wanted, max_headroom)
   factor = @history.add(@settings.filter, @wanted, headroom)
-  var growth = @settings.max_growth
+  var growth = @settings.max_growth, growth_limit = Limit.growth
   if @brake.steps > 0 {
-    growth = min(growth, @brake.growth)
     @brake.steps -= 1
+    if @brake.growth < growth {
+      growth = @brake.growth
+      growth_limit = @brake.reason
+    }
   }
 
   @aim_for(@wanted * factor.clamp(sharpest_cut, growth), @settings.max_step)
+  @limit = if @longest == @settings.max_step {
+    :max_step
+  } else if factor > growth {
+    growth_limit
+  } else if headroom == max_headroom {
+    :growth
+  } else {
+    :component(worst.component)
+  }
 }
 
 pub fn Pace.note_rejected(edit self, ticks: Int, cause: Cause) {
@@ -90,13 +112,24 @@ pub fn Pace.note_rejected(edit self, ticks: Int, cause: Cause) {
   claim identical(@settings, old @settings)
   claim @longest < ticks
 
+  @limit = match cause {
+    :over_tolerance(Reading { component, .. }) | :not_finite(component) => :component(component)
+    :not_converged => :not_converged
+  }
+
   fraction = match cause {
     :over_tolerance(worst) => {
-      @brake = brake_after_error
+      // A length that was just cut isn't raised again on the word of one error.
+      @brake = Brake { steps: 1, growth: 1.0, reason: @limit }
       (@ideal_length(ticks, worst) / F64(ticks)).clamp(shortest_retry, longest_retry)
     }
     :not_finite(_) | :not_converged => {
-      @brake = brake_after_breakdown
+      @brake = Brake {
+        steps: steps_after_breakdown,
+        growth: growth_after_breakdown,
+        reason: @limit,
+      }
+
       @history = History.new()  // This cut is no part of a trend in the errors.
       blind_retry
     }
@@ -121,6 +154,7 @@ pub fn Pace.restart(edit self, planned: Int) {
   @history = History.new()
   @brake = no_brake
   @is_fresh = true
+  @limit = :restart
 }
 
 // The length that would have met the tolerance with the margin that `safety` asks for. It's

@@ -18,9 +18,15 @@ pub type Setting = options.Setting
 pub type Filter = filter.Filter
 pub type Reading = accuracy.Reading
 pub type Cause = accuracy.Cause
+pub type Limit = pace.Limit
 
 // A step to try. Only a controller makes one.
-pub type Step { pub readonly from: Int, pub readonly to: Int, pub readonly ends_at_stop: Bool }
+pub type Step {
+  pub readonly from: Int,
+  pub readonly to: Int,
+  pub readonly ends_at_stop: Bool,
+  pub readonly limit: Limit,
+}
   claim 1 <= @to - @from <= Int.max_value()
 
 pub fn Step.ticks(self) -> Int { @to - @from }
@@ -155,7 +161,9 @@ pub fn Controller.next_step(self) -> Step? fails Stuck {
   if from == @course.end { return none }
 
   to = from + @planned_ticks()
-  Step { from, to, ends_at_stop: to == @course.next_stop() }
+  ends_at_stop = to == @course.next_stop()
+  is_cut_short = ends_at_stop and to - from < @pace.longest
+  Step { from, to, ends_at_stop, limit: if is_cut_short { :stop } else { @pace.limit } }
 }
 
 // Accepts a step if every component's error is finite and, ignoring its sign, within its tolerance.

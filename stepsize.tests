@@ -229,3 +229,36 @@ test "a discontinuity at the end just ends the run" {
   run.add_discontinuity(1000)
   expect run.next_step() is none
 }
+
+// Judges the next step with tolerances of 1, and returns what limits the one after it.
+fn Controller.limit_after(edit self, errors: [F64]) -> Limit {
+  _ = @judge(@step(), errors, List.filled(errors.size, 1.0))
+  @step().limit
+}
+
+test "the limiting component is named as it changes" {
+  var run = Controller(0, far, plain)
+  expect run.limit_after([0.1, 0.9, 0.2]) == :component(1)
+  expect run.limit_after([0.1, 0.2, -0.9]) == :component(2)
+  expect run.limit_after([3.0, 2.0, 0.2]) == :component(0)
+
+  // The rejection is still what holds the length down.
+  expect run.limit_after([0.1, 0.2, 0.1]) == :component(0)
+  expect run.limit_after([0.1, 0.9, 0.1]) == :component(1)
+  expect run.limit_after([0.1, 0.1, F64.nan()]) == :component(2)
+}
+
+test "no component is blamed when something else sets the length" {
+  var run = Controller(0, far, Settings { ..plain, max_step: 100_000 })
+  expect run.step().limit == :first_step
+  expect [0.15, 0.0, 0.0, 0.0].map(error => run.limit_after([error]))
+    == [:growth, :growth, :growth, :max_step]
+
+  run.add_discontinuity(run.position())
+  expect run.step().limit == :restart
+  _ = run.report_not_converged(run.step())
+  expect run.step().limit == :not_converged
+  expect run.limit_after([0.5]) == :not_converged
+  run.add_stop(run.position() + 5)
+  expect run.step().limit == :stop
+}
