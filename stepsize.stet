@@ -7,6 +7,8 @@
 
 pub module
 
+must only panic explicitly
+
 import ./accuracy
 import ./course { Course, even_step }
 import ./filter
@@ -84,6 +86,11 @@ pub fn Controller.new(start: Int, end: Int, settings: Settings) -> Controller fa
   }
 
   claim if succeeds { result.covered() == 0 }
+  claim if succeeds {
+    result.min_step() == settings.min_step and result.max_step() == settings.max_step
+  }
+
+  claim succeeds == (0 <= end - start <= Int.max_value() and options.first_bad(settings) is none)
   claim if succeeds {
     every tick: Int { result.is_stop(tick) == (start < tick and tick == end) }
   }
@@ -250,11 +257,15 @@ pub spec fn Controller.min_step(self) -> Int { @pace.settings.min_step }
 
 pub spec fn Controller.max_step(self) -> Int { @pace.settings.max_step }
 
+pub spec fn Controller.has_same_bounds(self, before: Controller) -> Bool {
+  @end() == before.end() and @min_step() == before.min_step() and @max_step() == before.max_step()
+}
+
 // The run hasn't moved, and allows no longer a step than it did.
 pub spec fn Controller.stays_put(self, before: Controller) -> Bool {
   @position() == before.position()
     and @covered() == before.covered()
-    and @end() == before.end()
+    and @has_same_bounds(before)
     and @longest() <= before.longest()
 }
 
@@ -268,7 +279,7 @@ pub spec fn Controller.gains_stop(self, before: Controller, stop: Int) -> Bool {
 // What a verdict on a step does to the run.
 pub spec fn Controller.follows(self, before: Controller, step: Step, verdict: Verdict) -> Bool {
   @is_stuck() == (verdict is :stuck(_))
-    and @end() == before.end()
+    and @has_same_bounds(before)
     and (every tick: Int {
       @is_stop(tick) == (before.is_stop(tick) and tick != @position())
     })
