@@ -16,6 +16,9 @@ const blind_retry = 0.25
 // An error that would allow more than this many times the length is too small to learn from.
 const max_headroom = 10.0
 
+// Keeps a headroom's logarithm finite, however small `safety` is.
+const min_headroom = 0.1
+
 // The least that an accepted step's length is multiplied by, however the filter extrapolates.
 const sharpest_cut = 0.2
 
@@ -83,7 +86,7 @@ pub fn Pace.note_accepted(edit self, ticks: Int, worst: Reading) {
 
   // The filter is told of the length that was wanted, and not the one that was evened out or
   // rounded, so that it doesn't take the approach to a stop for a trend.
-  headroom = min(@ideal_length(ticks, worst) / @wanted, max_headroom)
+  headroom = (@ideal_length(ticks, worst) / @wanted).clamp(min_headroom, max_headroom)
   factor = @history.add(@settings.filter, @wanted, headroom)
   var growth = @settings.max_growth, growth_limit = Limit.growth
   if @brake.steps > 0 {

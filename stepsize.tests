@@ -262,3 +262,11 @@ test "no component is blamed when something else sets the length" {
   run.add_stop(run.position() + 5)
   expect run.step().limit == :stop
 }
+
+test "a headroom that underflows to zero doesn't poison the filter" {
+  var run =
+    Controller(0, Int.max_value(), Settings { ..plain, first_step: 1 << 62, safety: 5e-324 })
+  run.add_stop((1 << 62) + 1)
+  lengths = run.lengths_after([1.0, 1.0, 1.0, 1.0])
+  expect lengths.all(length => length > 1 << 40)
+}
