@@ -77,6 +77,13 @@ Misuse is Shown {
   }
 }
 
+// The usual tolerance for a component that went from `before` to `after` in a step. It's NaN if
+// either isn't finite, so that a trial that overflowed is rejected, and not given unlimited room.
+pub fn tolerance(absolute: F64, relative: F64, before: F64, after: F64) -> F64 {
+  if not (before.is_finite() and after.is_finite()) { return F64.nan() }
+  absolute + relative * max(before.abs(), after.abs())
+}
+
 // One run, from its start to its end. To be able to go back, keep a copy.
 pub type Controller { course: Course, pace: Pace, stuck: Stuck? }
 
@@ -180,7 +187,7 @@ pub fn Controller.judge(edit self, step: Step, errors: [F64], tolerances: [F64])
     == ((old self).allows(step)
       and errors.size == tolerances.size
       and errors.size > 0
-      and not tolerances.any(tolerance => tolerance < 0.0))
+      and not tolerances.any(allowed => allowed < 0.0))
   claim if fails { identical(self, old self) }
   claim if succeeds {
     (result is :accepted(_)) == accuracy.is_within(errors, tolerances)
@@ -195,7 +202,7 @@ pub fn Controller.judge(edit self, step: Step, errors: [F64], tolerances: [F64])
   if not @allows(step) { fail :stale_step }
   if errors.size != tolerances.size { fail :sizes_differ }
   if errors.is_empty() { fail :no_components }
-  if tolerances.find_where(tolerance => tolerance < 0.0) is some(component) {
+  if tolerances.find_where(allowed => allowed < 0.0) is some(component) {
     fail :negative_tolerance(component)
   }
 

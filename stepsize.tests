@@ -270,3 +270,10 @@ test "a headroom that underflows to zero doesn't poison the filter" {
   lengths = run.lengths_after([1.0, 1.0, 1.0, 1.0])
   expect lengths.all(length => length > 1 << 40)
 }
+
+test "a relative tolerance goes by the larger value, and rejects an overflow" {
+  expect tolerance(1.0, 0.5, -8.0, 2.0) == 5.0 and tolerance(1.0, 0.5, 2.0, -8.0) == 5.0
+  var run = Controller(0, far, plain)
+  overflowed = tolerance(1.0, 0.5, 2.0, F64.infinity())
+  expect run.judge(run.step(), [0.0], [overflowed]) == :rejected(:not_finite(0))
+}
