@@ -11,3 +11,17 @@
 4. No step jumps over a required stop, or the end.
 5. The approach to a stop is even, and never leaves me a sliver of a step.
 6. A run is only called finished at its end, and only called stuck when a step of my minimum length or less was rejected.
+
+## Other rules
+- An error equal to its tolerance passes, and its sign is ignored. A tolerance may be zero or infinite. A NaN tolerance rejects the step, and a negative one is refused.
+- A step with no components is refused, and the number of components may change between steps.
+- If components tie for worst, the first is named. One that isn't finite is named ahead of any that's over tolerance.
+- The distance to the next stop is divided into as few equal steps as the allowed length permits, however far off it is.
+- A step over tolerance is retried at a tenth to nine tenths of its length, and the step after the retry doesn't grow.
+- A step that didn't converge or wasn't finite is retried at a quarter, and the next eight grow by a fifth at most.
+- A retry or a restart never allows less than `min_step`, and is evened out like any other step.
+- A step that a stop cut to half the allowed length or less doesn't affect later lengths, unless it's rejected.
+- A restart allows a tenth of the step that was planned, or `first_step` if that's less. It does nothing if no step has been accepted since the start or the last restart.
+- A stop at the run's position is already met, one behind it is refused, and one after the end is never reached.
+- A step can be judged once. It's also refused if a stop has since been added inside it, or a restart calls for a shorter one.
+- `first_step` is brought within `min_step` and `max_step`. Any other setting out of range is refused.
