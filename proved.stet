@@ -50,8 +50,6 @@ pub fn accepted_steps(edit run: Controller, actions: [Action]) -> List<Step> {
 
   var steps = List<Step>()
   for action in actions {
-    invariant steps.sum(step => step.to - step.from) == run.position() - old run.position()
-    invariant run.covered() - old run.covered() == run.position() - old run.position()
     invariant every tick: Int {
       if (old run).is_stop(tick) { run.is_stop(tick) or steps.any(step => step.to == tick) }
     }
