@@ -3,6 +3,7 @@
 ## Open questions
 - **How do several components' errors combine?** The spec doesn't say. A step is over tolerance if any one component is. A root mean square would let one bad component hide among many good ones.
 - **Can a stuck run go on?** The spec doesn't say. Stuck is final, and a caller who wants to go on starts a new controller at that position.
+- **May a step that's already been tried leave a sliver before a stop that was added since?** The spec doesn't say. It's refused as stale, so the approach stays even and the caller loses that trial.
 
 ## Rules that must always hold
 1. A step that's over tolerance, has an error that isn't a number, or didn't converge is never accepted.
@@ -23,5 +24,5 @@
 - A step that a stop cut to half the allowed length or less doesn't affect later lengths, unless it's rejected.
 - A restart allows a tenth of the step that was planned, or `first_step` if that's less. It does nothing if no step has been accepted since the start or the last restart.
 - A stop at the run's position is already met, one behind it is refused, and one after the end is never reached.
-- A step can be judged once. It's also refused if a stop has since been added inside it, or a restart calls for a shorter one.
+- A step can be judged once. It's also refused if a restart calls for a shorter one, or if a stop has since been added inside it, at its end, or less than its own length, less one tick, after it.
 - `first_step` is brought within `min_step` and `max_step`. Any other setting out of range is refused.

@@ -40,7 +40,7 @@ It prints `y = 0.3679 at tick 1000000` and `y = 0.1353 at tick 2000000`. demo/ma
 
 A step has `from`, `to`, `ticks()`, `ends_at_stop` and `limit`, which says what keeps it from being longer. That's `:component(i)`, where i is an index into your errors, or else `:not_converged`, `:first_step`, `:restart`, `:growth`, `:max_step` or `:stop`.
 
-If a trial shows an event inside the step, don't judge it. Add a stop or a discontinuity at the event, and ask for the next step again.
+If a trial shows an event inside the step, don't judge it. Add a stop or a discontinuity at the event, and ask for the next step again. Do the same if you add a stop at the step's end or less than a step after it, since the step that you hold would then be refused as `:stale_step`. For a stop at its end, the new step covers the same ticks, so you can reuse your trial.
 
 A call with bad arguments fails with a `Misuse`, and changes nothing.
 

@@ -243,13 +243,19 @@ fn Controller.reject(edit self, step: Step, cause: Cause) -> Verdict {
   :rejected(cause)
 }
 
-// A step goes stale once it's judged, if a stop is added inside it, or if a restart calls for a
-// shorter one. A stop beyond it would only have evened it out differently, so that doesn't count.
+// A step goes stale once it's judged, or if a restart calls for a shorter one. It also does if a
+// stop is added inside it, at its end, or so soon after it that a sliver would be left. A stop
+// that's further off would only have evened it out differently, so that doesn't count.
 fn Controller.allows(self, step: Step) -> Bool {
+  stop = @course.next_stop()
   @stuck is none
     and step.from == @course.position
-    and step.to <= @course.next_stop()
     and step.ticks() <= @pace.longest
+    and if step.ends_at_stop {
+      step.to == stop
+    } else {
+      step.to < stop and stop - step.to >= step.ticks() - 1
+    }
 }
 
 // The claims above are written in these terms.

@@ -109,11 +109,48 @@ test "a step goes stale once it's judged, or has a stop inside it" {
   expect run.judge(step, [0.0], [1.0]) fails :stale_step
 }
 
-test "a stop that's added beyond a step doesn't spoil it" {
+test "a stop that's added well beyond a step doesn't spoil it" {
   var run = Controller(0, far, plain)
   step = run.step()
-  run.add_stop(1500)
+  run.add_stop(each(1999, 2000, 2001, 50_001))
   expect run.judge(step, [0.0], [1.0]) is :accepted(_)
+}
+
+test "a step goes stale if it would leave a sliver before a new stop" {
+  (stop, evened) = each((1001, 501), (1500, 750), (1998, 999))
+  var run = Controller(0, far, plain)
+  held = run.step()
+  if each(false, true) { run.add_stop(stop) } else { run.add_discontinuity(stop) }
+  expect run.judge(held, [0.0], [1.0]) fails :stale_step
+  expect run.report_not_converged(held) fails :stale_step
+  expect run.step().to == evened
+}
+
+test "a step goes stale if a stop is added at its end, and is offered again as ending at one" {
+  var run = Controller(0, far, plain)
+  held = run.step()
+  run.add_stop(1000)
+  expect run.judge(held, [0.0], [1.0]) fails :stale_step
+  again = run.step()
+  expect again.to == 1000 and again.ends_at_stop
+
+  // Now the step says so, and another stop there changes nothing.
+  run.add_discontinuity(1000)
+  expect run.judge(again, [0.0], [1.0]) is :accepted(_)
+}
+
+test "a step from a copy of the run is refused if it ends at a stop that only the copy has" {
+  var run = Controller(0, far, plain), other = copy run
+  other.add_stop(800)
+  expect run.judge(other.step(), [0.0], [1.0]) fails :stale_step
+}
+
+test "a step goes stale if a restart calls for a shorter one" {
+  var run = Controller(0, far, plain)
+  _ = run.report(1.0)
+  held = run.step()
+  run.add_discontinuity(run.position())
+  expect run.judge(held, [0.0], [1.0]) fails :stale_step
 }
 
 test "errors that can't be judged are refused" {
