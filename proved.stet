@@ -3,17 +3,18 @@
 
 import ./stepsize { Controller, Step }
 
-// Anything that a caller can do to a run.
+// Anything that a caller can do to a run. A step may be any at all, such as one that was held while
+// stops were added, or one from another run.
 pub type Action =
-  | judge(List<F64>, List<F64>)
-  | not_converged
+  | judge(Step, List<F64>, List<F64>)
+  | not_converged(Step)
   | add_stop(Int)
   | add_discontinuity(Int)
 
 // Returns the step that was accepted, if one was. A call that fails is ignored.
 fn act(edit run: Controller, action: Action) -> Step? {
   claim if result is some(step) {
-    step.from == old run.position()
+    (old run).fits(step)
       and step.to == run.position()
       and run.covered() == old run.covered() + step.ticks()
   } else {
@@ -24,13 +25,14 @@ fn act(edit run: Controller, action: Action) -> Step? {
     if (old run).is_stop(tick) { run.is_stop(tick) or tick == run.position() }
   }
 
+  claim if (old run).is_stuck() { run.is_stuck() and result is none }
+
   {
     match action {
-      :judge(errors, tolerances) => {
-        step = try run.next_step()
-        if run.judge(step, errors, tolerances) is :accepted(_) { return step }
+      :judge(step, errors, tolerances) => if run.judge(step, errors, tolerances) is :accepted(_) {
+        return step
       }
-      :not_converged => _ = run.report_not_converged(try run.next_step())
+      :not_converged(step) => _ = run.report_not_converged(step)
       :add_stop(tick) => run.add_stop(tick)
       :add_discontinuity(tick) => run.add_discontinuity(tick)
     }
@@ -40,18 +42,34 @@ fn act(edit run: Controller, action: Action) -> Step? {
 }
 
 // Whatever the caller does, the accepted steps add up to the distance covered, and every stop that
-// the run has got to is where one of them ended.
+// the run has got to is where one of them ended. None leaves a sliver before a stop, and a stuck
+// run stays stuck.
 pub fn accepted_steps(edit run: Controller, actions: [Action]) -> List<Step> {
   claim result.sum(step => step.to - step.from) == run.position() - old run.position()
   claim run.covered() - old run.covered() == run.position() - old run.position()
   claim every tick: Int {
-    if (old run).is_stop(tick) and tick <= run.position() { result.any(step => step.to == tick) }
+    if (old run).is_stop(tick) and tick <= run.position() {
+      result.any(step => step.to == tick and step.ends_at_stop)
+    }
   }
+
+  claim every tick: Int {
+    if (old run).is_stop(tick) {
+      every step in result {
+        if step.to < tick and not step.ends_at_stop { tick - step.to >= step.ticks() - 1 }
+      }
+    }
+  }
+
+  claim if (old run).is_stuck() { run.is_stuck() and result.is_empty() }
 
   var steps = List<Step>()
   for action in actions {
     invariant every tick: Int {
-      if (old run).is_stop(tick) { run.is_stop(tick) or steps.any(step => step.to == tick) }
+      if (old run).is_stop(tick) {
+        run.is_stop(tick)
+          or (tick <= run.position() and steps.any(step => step.to == tick and step.ends_at_stop))
+      }
     }
 
     if act(edit run, action) is some(step) { steps.push(step) }
@@ -60,25 +78,29 @@ pub fn accepted_steps(edit run: Controller, actions: [Action]) -> List<Step> {
   steps
 }
 
-// After a step that's over tolerance, the run is stuck, or else every step that it offers is
-// shorter until one is accepted. That holds whatever stops and restarts come in between.
-pub fn retry_is_shorter(
-  edit run: Controller,
-  step: Step,
-  errors: [F64],
-  tolerances: [F64],
-  actions: [Action],
-) -> Bool {
+// After a step is rejected for any cause, the run is stuck, or else every step that it offers or
+// accepts is shorter, until one is accepted. That holds whatever stops and restarts come in
+// between.
+pub fn retry_is_shorter(edit run: Controller, rejection: Action, actions: [Action]) -> Bool {
   claim if succeeds { result }
 
-  if run.judge(step, errors, tolerances) is :accepted(_) { return true }
-  if run.is_stuck() { return true }
-  for action in actions {
-    invariant run.longest() < step.ticks() and run.position() == step.from < run.end()
-
-    if act(edit run, action) is not none { return true }
+  (rejected, verdict) = match rejection {
+    :judge(step, errors, tolerances) => (step, run.judge(step, errors, tolerances))
+    :not_converged(step) => (step, run.report_not_converged(step))
+    :add_stop(_) | :add_discontinuity(_) => return true
   }
 
-  retry = run.next_step() catch _ { return run.is_stuck() }
-  retry is some(shorter) and shorter.from == step.from and shorter.ticks() < step.ticks()
+  if verdict is :accepted(_) or run.is_stuck() { return true }
+  for action in actions {
+    invariant run.longest() < rejected.ticks() and run.position() == rejected.from < run.end()
+
+    if act(edit run, action) is some(retry) { return is_shorter(retry, rejected) }
+  }
+
+  offered = run.next_step() catch _ { return run.is_stuck() }
+  offered is some(retry) and is_shorter(retry, rejected)
+}
+
+fn is_shorter(retry: Step, rejected: Step) -> Bool {
+  retry.from == rejected.from and retry.to < rejected.to
 }

@@ -153,22 +153,7 @@ fn Controller.planned_ticks(self) -> Int {
 pub fn Controller.next_step(self) -> Step? fails Stuck {
   claim fails == @is_stuck()
   claim if succeeds { (result is none) == (@position() == @end()) }
-  claim if succeeds and result is some(step) {
-    @allows(step) and step.ends_at_stop == @is_stop(step.to) and step.ticks() <= @max_step()
-  }
-
-  claim if succeeds and result is some(step) {
-    every tick: Int {
-      if @is_stop(tick) { step.to <= tick }
-    }
-  }
-
-  // No sliver is left before a stop.
-  claim if succeeds and result is some(step) and not step.ends_at_stop {
-    every tick: Int {
-      if @is_stop(tick) { tick - step.to >= step.ticks() - 1 }
-    }
-  }
+  claim if succeeds and result is some(step) { @fits(step) }
 
   if @stuck is some(stuck) { fail stuck }
   from = @course.position
@@ -184,7 +169,7 @@ pub fn Controller.next_step(self) -> Step? fails Stuck {
 pub fn Controller.judge(edit self, step: Step, errors: [F64], tolerances: [F64]) -> Verdict
     fails Misuse {
   claim succeeds
-    == ((old self).allows(step)
+    == ((old self).fits(step)
       and errors.size == tolerances.size
       and errors.size > 0
       and not tolerances.any(allowed => allowed < 0.0))
@@ -214,7 +199,7 @@ pub fn Controller.judge(edit self, step: Step, errors: [F64], tolerances: [F64])
 
 // Rejects a step whose solver didn't converge, and so has no errors to judge.
 pub fn Controller.report_not_converged(edit self, step: Step) -> Verdict fails Misuse {
-  claim succeeds == (old self).allows(step)
+  claim succeeds == (old self).fits(step)
   claim if fails { identical(self, old self) }
   claim if succeeds { result is :rejected(:not_converged) | :stuck(:not_converged) }
   claim if succeeds { @follows(old self, step, result) }
@@ -247,6 +232,8 @@ fn Controller.reject(edit self, step: Step, cause: Cause) -> Verdict {
 // stop is added inside it, at its end, or so soon after it that a sliver would be left. A stop
 // that's further off would only have evened it out differently, so that doesn't count.
 fn Controller.allows(self, step: Step) -> Bool {
+  claim result == @fits(step)
+
   stop = @course.next_stop()
   @stuck is none
     and step.from == @course.position
@@ -269,6 +256,21 @@ pub spec fn Controller.longest(self) -> Int { @pace.longest }
 pub spec fn Controller.min_step(self) -> Int { @pace.settings.min_step }
 
 pub spec fn Controller.max_step(self) -> Int { @pace.settings.max_step }
+
+// Whether the run could take this step now, however long ago it was offered. It jumps no stop, says
+// truly whether it ends at one, and if it doesn't, leaves no sliver before any.
+pub spec fn Controller.fits(self, step: Step) -> Bool {
+  not @is_stuck()
+    and step.from == @position()
+    and step.to <= @end()
+    and step.ticks() <= min(@longest(), @max_step())
+    and step.ends_at_stop == @is_stop(step.to)
+    and every tick: Int {
+      if @is_stop(tick) {
+        step.to <= tick and (step.ends_at_stop or tick - step.to >= step.ticks() - 1)
+      }
+    }
+}
 
 pub spec fn Controller.has_same_bounds(self, before: Controller) -> Bool {
   @end() == before.end() and @min_step() == before.min_step() and @max_step() == before.max_step()

@@ -1,6 +1,6 @@
 // Whole runs with generated settings and events, through the public interface only.
 
-import stepsize { Controller, Filter, Settings }
+import stepsize { Controller, Filter, Settings, Step }
 
 type Offset = Int where 0 <= it <= 300
 type Error = small(u8) | any(F64) | nan | infinite
@@ -63,6 +63,44 @@ test "a run keeps the rules whatever happens" (
     if is_good { position += step.ticks() }
     expect run.position() == position and run.covered() == position - start
     if verdict is :stuck(_) { break }
+  }
+}
+
+// With so few ticks, a new stop often falls inside the held step, at its end or just after it.
+type Near = Int where 0 <= it <= 25
+type Call = ask | pass | reject | stop(Near) | discontinuity(Near)
+
+test "a step that's held keeps the rules, or is refused and changes nothing" (calls: List<Call>) {
+  var run = Controller(0, 200, Settings { error_order: 1.0, first_step: 10, max_step: 12 })
+  var stops: List<Int> = [200], held: Step = run.next_step() else panic("the run isn't empty")
+  var was_judged = false
+  for call in calls {
+    offered = run.next_step() else break
+    match call {
+      :ask => {
+        held = offered
+        was_judged = false
+      }
+      :stop(offset) | :discontinuity(offset) => {
+        tick = run.position() + offset
+        if call is :stop(_) { run.add_stop(tick) } else { run.add_discontinuity(tick) }
+        stops.push(tick)
+      }
+      :pass | :reject => {
+        verdict = run.judge(held, [if call is :pass { 0.5 } else { 1.5 }], [1.0]) catch misuse {
+          expect misuse == :stale_step and held != offered and run.next_step() == offered
+          continue
+        }
+
+        expect not was_judged and held.from == offered.from
+        expect held.ends_at_stop == stops.has(held.to)
+        expect not stops.any(stop => held.from < stop < held.to)
+        expect held.ends_at_stop
+          or not stops.any(stop => held.to < stop < held.to + held.ticks() - 1)
+        was_judged = true
+        if verdict is :stuck(_) { break }
+      }
+    }
   }
 }
 
