@@ -20,6 +20,9 @@
 - The distance to the next stop is divided into as few equal steps as the allowed length permits, however far off it is.
 - A step over tolerance is retried at a tenth to nine tenths of its length, and the allowed length doesn't grow when the retry is accepted.
 - A step that didn't converge or wasn't finite is retried at a quarter, and the allowed length then grows by a fifth at most for eight steps, or until another rejection or a restart.
+- The errors before such a step, or before a restart, are forgotten. Those before a step that's over tolerance are kept.
+- An accepted step leaves the allowed length at a fifth of what it was, or more, unless it lands on a discontinuity.
+- A step's limit is `:stop` only if it lands on one and is shorter than the allowed length.
 - A retry or a restart never allows less than `min_step`, and is evened out like any other step.
 - A step that a stop cut to half the allowed length or less doesn't affect later lengths, unless it's rejected.
 - A restart allows a tenth of the step that was planned, or `first_step` if that's less. It does nothing if no step has been accepted since the start or the last restart.

@@ -50,6 +50,18 @@ test "growth is held to max_growth and max_step" {
   expect run.lengths_after([0.0, 0.0, 0.0, 0.0]) == [2000, 4000, 5000, 5000]
 }
 
+test "an accepted step cuts the length to a fifth at most, whatever trend the filter sees" {
+  var run = Controller(0, far, Settings { ..plain, filter: :predictive })
+  expect run.lengths_after([1.0, 1.0, 1e300, 1.0]) == [1000, 1000, 100, 20]
+}
+
+test "an accepted step cuts the length to a fifth at most, whatever margin is asked for" {
+  var run = Controller(0, far, Settings { ..plain, first_step: 1_000_000, safety: 0.01 })
+
+  // By the third step, the filter has three headrooms of a tenth, and 0.1 ^ (2 / 5) is 0.3981.
+  expect run.lengths_after([1.0, 1.0, 1.0]) == [200_000, 40_000, 15_924]
+}
+
 test "first_step is brought within the bounds" {
   expect Controller(0, far, Settings { ..plain, max_step: 10 }).step().ticks() == 10
   expect Controller(0, far, Settings { ..plain, min_step: 5000 }).step().ticks() == 5000
@@ -95,6 +107,19 @@ test "the noise in a tiny step between two stops doesn't slow the run" {
   var run = Controller(0, far, plain)
   run.add_stop(1)
   expect run.lengths_after([0.01]) == [1000]
+}
+
+test "a step that a stop cut short sets the next length only if it's over half of what's allowed" {
+  (stop, next) = each((512, 1024), (513, 513))
+  var run = Controller(0, far, Settings { ..plain, first_step: 1024 })
+  run.add_stop(stop)
+  expect run.lengths_after([1.0]) == [next]
+}
+
+test "a step that a stop cut short is still retried shorter" {
+  var run = Controller(0, far, plain)
+  run.add_stop(400)
+  expect run.lengths_after([2.0]) == [200]
 }
 
 test "a step goes stale once it's judged, or has a stop inside it" {
@@ -198,6 +223,27 @@ test "a step that didn't converge is retried at a quarter, and the length comes 
   expect run.lengths_after(List.filled(9, 0.0)) == [300, 360, 432, 518, 622, 746, 895, 1074, 2700]
 }
 
+test "a breakdown clears the history of errors, whichever filter is used" {
+  var run = Controller(0, far, Settings { ..plain, filter: each(Filter.all) })
+  _ = run.lengths_after([1.0, 1.0, 1.0])
+  _ = if each(false, true) { run.report(F64.nan()) } else { run.report_not_converged(run.step()) }
+
+  // With no history, each length is the last one divided by its error, starting from 250.
+  expect run.lengths_after([0.9, 0.9]) == [277, 307]
+}
+
+test "a step over tolerance ends the slow growth that follows a breakdown" {
+  var run = Controller(0, far, plain)
+  _ = run.report_not_converged(run.step())
+  expect run.lengths_after([2.0, 0.5, 0.5]) == [125, 125, 250]
+}
+
+test "growth after a breakdown is still held to max_growth" {
+  var run = Controller(0, far, Settings { ..plain, max_growth: 1.125 })
+  _ = run.report_not_converged(run.step())
+  expect run.lengths_after([0.0]) == [281] and run.step().limit == :growth
+}
+
 test "a solver that never converges gets the run stuck" {
   var run = Controller(0, far, plain), tried = List<Int>()
   while not run.is_stuck() {
@@ -231,6 +277,15 @@ test "a run lands on a discontinuity, and restarts at a tenth with no memory of 
   run.add_discontinuity(4000)
   if each(false, true) { run.add_stop(4000) }
   expect run.lengths_after([1.0, 1.0, 1.0, 1.0, 0.5, 0.5]) == [1000, 1000, 1000, 100, 200, 400]
+}
+
+test "a restart ends the slow growth that follows a breakdown" {
+  var run = Controller(0, far, plain)
+  _ = run.report_not_converged(run.step())
+  _ = run.report(1.0)
+  run.add_discontinuity(run.position())
+  expect run.step().ticks() == 25
+  expect run.lengths_after([0.5, 0.5]) == [50, 100]
 }
 
 test "a restart is no longer than first_step, and no shorter than min_step" {
@@ -298,6 +353,13 @@ test "no component is blamed when something else sets the length" {
   expect run.limit_after([0.5]) == :not_converged
   run.add_stop(run.position() + 5)
   expect run.step().limit == :stop
+}
+
+test "a stop is the limit only of a step that lands on it early" {
+  (stop, limit) = each((999, Limit.stop), (1000, Limit.component(1)), (1001, Limit.component(1)))
+  var run = Controller(-1000, far, plain)
+  run.add_stop(stop)
+  expect run.limit_after([0.5, 1.0]) == limit
 }
 
 test "a headroom that underflows to zero doesn't poison the filter" {
