@@ -20,11 +20,17 @@ pub spec fn Course.is_stop(self, tick: Int) -> Bool {
   @position < tick <= @end and (tick == @end or @stops.has(tick))
 }
 
+// Whether a discontinuity has been added at this tick, and the run hasn't got to it yet.
+pub spec fn Course.is_discontinuity(self, tick: Int) -> Bool {
+  @stops.get(tick) is some(:discontinuity)
+}
+
 pub fn Course.new(start: Int, end: Int) -> Course {
   proved require start <= end, end - start <= Int.max_value()
 
   claim result.start == start and result.position == start and result.end == end
   claim every tick: Int { result.is_stop(tick) == (start < tick and tick == end) }
+  claim every tick: Int { not result.is_discontinuity(tick) }
 
   Course { start, position: start, end, stops: sorted.SortedMap.new() }
 }
@@ -48,6 +54,11 @@ pub fn Course.add_stop(edit self, stop: Int, kind: StopKind) {
     @is_stop(tick) == ((old self).is_stop(tick) or (tick == stop and stop <= @end))
   }
 
+  claim every tick: Int {
+    @is_discontinuity(tick)
+      == ((old self).is_discontinuity(tick) or (tick == stop and kind is :discontinuity))
+  }
+
   if kind is :discontinuity or not @stops.has(stop) { _ = @stops.put(stop, kind) }
 }
 
@@ -57,6 +68,10 @@ pub fn Course.advance(edit self, to: Int) -> StopKind? {
 
   claim @start == old @start and @position == to and @end == old @end
   claim every tick: Int { @is_stop(tick) == ((old self).is_stop(tick) and tick != to) }
+  claim (result is some(:discontinuity)) == (old self).is_discontinuity(to)
+  claim every tick: Int {
+    @is_discontinuity(tick) == ((old self).is_discontinuity(tick) and tick != to)
+  }
 
   @position = to
   @stops.remove(to)

@@ -54,14 +54,17 @@ pub type Pace {
   wanted: F64,
   history: History,
   brake: Brake,
-  is_fresh: Bool,  // No step has been accepted since the start or a restart.
+  pub readonly is_fresh: Bool,  // No step has been accepted since the start or a restart.
 }
   claim 1 <= @settings.min_step <= @longest <= @settings.max_step
+  // This is why a restart can leave a fresh run alone.
+  claim if @is_fresh { @longest <= max(@settings.first_step, @settings.min_step) }
 
 pub fn Pace.new(settings: Settings) -> Pace {
   proved require 1 <= settings.min_step <= settings.max_step
 
   claim identical(result.settings, settings)
+  claim result.is_fresh
 
   longest = settings.first_step.clamp(settings.min_step, settings.max_step)
   Pace {
@@ -77,6 +80,7 @@ pub fn Pace.new(settings: Settings) -> Pace {
 
 pub fn Pace.note_accepted(edit self, ticks: Int, worst: Reading) {
   claim identical(@settings, old @settings)
+  claim not @is_fresh
 
   @is_fresh = false
 
@@ -114,6 +118,7 @@ pub fn Pace.note_rejected(edit self, ticks: Int, cause: Cause) {
 
   claim identical(@settings, old @settings)
   claim @longest < ticks
+  claim @is_fresh == old @is_fresh
 
   @limit = match cause {
     :over_tolerance(Reading { component, .. }) | :not_finite(component) => :component(component)
@@ -148,6 +153,13 @@ pub fn Pace.restart(edit self, planned: Int) {
 
   claim identical(@settings, old @settings)
   claim @longest <= old @longest
+  claim @is_fresh
+  claim if old @is_fresh {
+    identical(self, old self)
+  } else {
+    @longest <= max(min(planned / 10, @settings.first_step), @settings.min_step)
+      and @limit is :restart
+  }
 
   // Several events at one tick are one discontinuity.
   if @is_fresh { return }
@@ -168,6 +180,7 @@ fn Pace.ideal_length(self, ticks: Int, worst: Reading) -> F64 {
 
 fn Pace.aim_for(edit self, length: F64, at_most: Int) {
   proved require @settings.min_step <= at_most <= @settings.max_step
+  proved require not @is_fresh or at_most <= @longest
 
   claim identical(@settings, old @settings)
   claim @longest <= at_most

@@ -25,6 +25,13 @@ fn act(edit run: Controller, action: Action) -> Step? {
     if (old run).is_stop(tick) { run.is_stop(tick) or tick == run.position() }
   }
 
+  claim every tick: Int {
+    if (old run).is_discontinuity(tick) {
+      run.is_discontinuity(tick) or (tick == run.position() and run.is_cautious())
+    }
+  }
+
+  claim run.has_same_bounds(old run)
   claim if (old run).is_stuck() { run.is_stuck() and result is none }
 
   {
@@ -103,4 +110,63 @@ pub fn retry_is_shorter(edit run: Controller, rejection: Action, actions: [Actio
 
 fn is_shorter(retry: Step, rejected: Step) -> Bool {
   retry.from == rejected.from and retry.to < rejected.to
+}
+
+// Adds a discontinuity, and returns the accepted steps from then on. Whatever comes in between, the
+// one that starts at the discontinuity is no longer than first_step, or min_step if that's more.
+pub fn steps_after_adding(
+  edit run: Controller,
+  discontinuity: Int,
+  actions: [Action],
+) -> List<Step> {
+  claim fails == (discontinuity < old run.position())
+  claim if succeeds {
+    every step in result {
+      if step.from == discontinuity { step.ticks() <= max(run.first_step(), run.min_step()) }
+    }
+  }
+
+  run.add_discontinuity(discontinuity)
+  var steps = List<Step>()
+  for action in actions {
+    invariant run.has_same_bounds(old run)
+    invariant if run.position() < discontinuity { run.is_discontinuity(discontinuity) }
+    invariant if run.position() == discontinuity { run.is_cautious() }
+
+    if act(edit run, action) is some(step) { steps.push(step) }
+  }
+
+  steps
+}
+
+// Takes a step onto a stop twice, once as a plain stop and once as a discontinuity, and returns the
+// step that's offered next in each. The second is at most a tenth of the first, or min_step if
+// that's more, whether the discontinuity was added ahead of time or on getting there.
+pub fn steps_without_and_with_restart(
+  run: Controller,
+  step: Step,
+  errors: [F64],
+  tolerances: [F64],
+  is_known_ahead: Bool,
+) -> (Step, Step)? {
+  claim if succeeds and result is some((usual, cautious)) and not run.is_discontinuity(step.to) {
+    cautious.ticks() <= max(usual.ticks() / 10, run.min_step())
+  }
+
+  var plain = copy run, abrupt = copy run
+  if plain.judge(step, errors, tolerances) is not :accepted(_) { return none }
+  after_plain = try plain.next_step()
+  if is_known_ahead {
+    abrupt.add_discontinuity(step.to)
+    _ = abrupt.judge(step, errors, tolerances)
+
+    // Stating the bound for this order of calls first keeps the search short.
+    prove run.is_discontinuity(step.to)
+      or abrupt.longest() <= max(after_plain.ticks() / 10, run.min_step())
+  } else {
+    _ = abrupt.judge(step, errors, tolerances)
+    abrupt.add_discontinuity(step.to)
+  }
+
+  (after_plain, try abrupt.next_step())
 }

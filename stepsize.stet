@@ -94,12 +94,18 @@ pub fn Controller.new(start: Int, end: Int, settings: Settings) -> Controller fa
 
   claim if succeeds { result.covered() == 0 }
   claim if succeeds {
-    result.min_step() == settings.min_step and result.max_step() == settings.max_step
+    result.min_step() == settings.min_step
+      and result.max_step() == settings.max_step
+      and result.first_step() == settings.first_step
   }
 
   claim succeeds == (0 <= end - start <= Int.max_value() and options.first_bad(settings) is none)
   claim if succeeds {
     every tick: Int { result.is_stop(tick) == (start < tick and tick == end) }
+  }
+
+  claim if succeeds {
+    every tick: Int { not result.is_discontinuity(tick) }
   }
 
   if end < start or end.checked_sub(start) is none { fail :bad_span }
@@ -122,6 +128,11 @@ pub fn Controller.is_stuck(self) -> Bool { @stuck is not none }
 pub fn Controller.add_stop(edit self, tick: Int) fails Misuse {
   claim fails == (tick < old @position())
   claim if fails { identical(self, old self) } else { @gains_stop(old self, tick) }
+  claim every other: Int {
+    @is_discontinuity(other) == (old self).is_discontinuity(other)
+  }
+
+  claim @longest() == old @longest()
 
   if tick < @course.position { fail :stop_is_behind(tick) }
   if tick > @course.position { @course.add_stop(tick, :plain) }
@@ -133,6 +144,12 @@ pub fn Controller.add_stop(edit self, tick: Int) fails Misuse {
 pub fn Controller.add_discontinuity(edit self, tick: Int) fails Misuse {
   claim fails == (tick < old @position())
   claim if fails { identical(self, old self) } else { @gains_stop(old self, tick) }
+  claim every other: Int {
+    @is_discontinuity(other)
+      == ((old self).is_discontinuity(other) or (other == tick and tick > @position()))
+  }
+
+  claim if tick == @position() { @is_cautious() } else { @longest() == old @longest() }
 
   if tick < @course.position { fail :stop_is_behind(tick) }
   if tick > @course.position { @course.add_stop(tick, :discontinuity) } else { @restart() }
@@ -250,8 +267,18 @@ fn Controller.allows(self, step: Step) -> Bool {
 // Whether the run still has to land on this tick. The end counts.
 pub spec fn Controller.is_stop(self, tick: Int) -> Bool { @course.is_stop(tick) }
 
+// Whether a discontinuity has been added at this tick, and the run hasn't got to it yet.
+pub spec fn Controller.is_discontinuity(self, tick: Int) -> Bool { @course.is_discontinuity(tick) }
+
+// Unless it has ended, the run allows no longer a step than it did at its start.
+pub spec fn Controller.is_cautious(self) -> Bool {
+  @position() == @end() or @longest() <= max(@first_step(), @min_step())
+}
+
 // No step that's longer than this is offered or judged.
 pub spec fn Controller.longest(self) -> Int { @pace.longest }
+
+pub spec fn Controller.first_step(self) -> Int { @pace.settings.first_step }
 
 pub spec fn Controller.min_step(self) -> Int { @pace.settings.min_step }
 
@@ -273,7 +300,10 @@ pub spec fn Controller.fits(self, step: Step) -> Bool {
 }
 
 pub spec fn Controller.has_same_bounds(self, before: Controller) -> Bool {
-  @end() == before.end() and @min_step() == before.min_step() and @max_step() == before.max_step()
+  @end() == before.end()
+    and @min_step() == before.min_step()
+    and @max_step() == before.max_step()
+    and @first_step() == before.first_step()
 }
 
 // The run hasn't moved, and allows no longer a step than it did.
@@ -298,8 +328,13 @@ pub spec fn Controller.follows(self, before: Controller, step: Step, verdict: Ve
     and (every tick: Int {
       @is_stop(tick) == (before.is_stop(tick) and tick != @position())
     })
+    and (every tick: Int {
+      @is_discontinuity(tick) == (before.is_discontinuity(tick) and tick != @position())
+    })
     and match verdict {
-      :accepted(_) => @position() == step.to and @covered() == before.covered() + step.ticks()
+      :accepted(_) => @position() == step.to
+        and @covered() == before.covered() + step.ticks()
+        and (not before.is_discontinuity(step.to) or @is_cautious())
       :rejected(_) => @stays_put(before) and @longest() < step.ticks()
       :stuck(_) => @stays_put(before) and step.ticks() <= before.min_step()
     }
