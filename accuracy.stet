@@ -29,15 +29,54 @@ pub spec fn is_to_blame(cause: Cause, errors: [F64], tolerances: [F64]) -> Bool 
   }
 }
 
+// An error as a multiple of its tolerance. No error is no multiple, even of a tolerance of zero.
+spec fn ratio_of(error: F64, tolerance: F64) -> F64 {
+  if error == 0.0 { 0.0 } else { error.abs() / tolerance.abs() }
+}
+
+// Whether the reading is of one of the components, gives its true ratio, and no other is worse. If
+// that component is over its tolerance, it's only compared with the others that are.
+pub spec fn is_worst(worst: Reading, errors: [F64], tolerances: [F64]) -> Bool {
+  at = worst.component
+  at < errors.size == tolerances.size
+    and worst.ratio == ratio_of(errors[at], tolerances[at])
+    and every i in 0..errors.size {
+      if errors[i].abs() > tolerances[i] or errors[at].abs() <= tolerances[at] {
+        ratio_of(errors[i], tolerances[i]) <= worst.ratio
+      }
+    }
+}
+
 // A tie goes to the first component.
 pub fn assess(errors: [F64], tolerances: [F64]) -> Assessment {
   require errors.size == tolerances.size, errors.size > 0
 
   claim (result is :passed(_)) == is_within(errors, tolerances)
   claim if result is :failed(cause) { is_to_blame(cause, errors, tolerances) }
+  claim if result is :passed(worst) | :failed(:over_tolerance(worst)) {
+    is_worst(worst, errors, tolerances)
+  }
 
   var worst = Reading { component: 0, ratio: 0.0 }, is_over = false
   for component, error in errors {
+    invariant if component == 0 {
+      worst.component == 0 and worst.ratio == 0.0 and not is_over
+    } else {
+      worst.component < component
+        and worst.ratio == ratio_of(errors[worst.component], tolerances[worst.component])
+        and is_over == (errors[worst.component].abs() > tolerances[worst.component])
+    }
+
+    invariant every i in 0..component {
+      if errors[i].abs() > tolerances[i] or not is_over {
+        ratio_of(errors[i], tolerances[i]) <= worst.ratio
+      }
+    }
+
+    invariant every i in 0..component {
+      if errors[i].abs() > tolerances[i] { is_over }
+    }
+
     tolerance = tolerances[component]
 
     // A relative tolerance turns NaN when the trial's values do, so that's the step's fault too.

@@ -199,6 +199,13 @@ pub fn Controller.judge(edit self, step: Step, errors: [F64], tolerances: [F64])
     accuracy.is_to_blame(cause, errors, tolerances)
   }
 
+  claim if succeeds
+      and result is :accepted(worst)
+        | :rejected(:over_tolerance(worst))
+        | :stuck(:over_tolerance(worst)) {
+    accuracy.is_worst(worst, errors, tolerances)
+  }
+
   claim if succeeds { @follows(old self, step, result) }
 
   if not @allows(step) { fail :stale_step }
