@@ -12,6 +12,11 @@ pub type Cause =
 // A step that passes comes with the component that was nearest to its tolerance.
 pub type Assessment = passed(Reading) | failed(Cause)
 
+pub spec fn blames(cause: Cause, suspect: Size) -> Bool {
+  cause is :over_tolerance(Reading { component, .. }) | :not_finite(component)
+    and component == suspect
+}
+
 // The rule for accepting a step. It compares directly, so no rounding of a ratio can affect it.
 pub spec fn is_within(errors: [F64], tolerances: [F64]) -> Bool {
   errors.size == tolerances.size

@@ -1,7 +1,7 @@
 // Chooses how long a step may be, from how the last ones went. Floats only propose a length. The
 // bounds that the rules depend on are then applied in whole ticks.
 
-import ./accuracy { Cause, Reading }
+import ./accuracy { Cause, Reading, blames }
 import ./filter { History }
 import ./settings { Settings }
 
@@ -59,12 +59,20 @@ pub type Pace {
   claim 1 <= @settings.min_step <= @longest <= @settings.max_step
   // This is why a restart can leave a fresh run alone.
   claim if @is_fresh { @longest <= max(@settings.first_step, @settings.min_step) }
+  // Only the controller knows of stops.
+  claim @limit is not :stop and @brake.reason is not :stop
+
+// Whether this component is named as the limit, or could be later because of the brake.
+pub spec fn Pace.suspects(self, component: Size) -> Bool {
+  @limit == :component(component) or @brake.reason == :component(component)
+}
 
 pub fn Pace.new(settings: Settings) -> Pace {
   proved require 1 <= settings.min_step <= settings.max_step
 
   claim identical(result.settings, settings)
   claim result.is_fresh
+  claim every component: Size { not result.suspects(component) }
 
   longest = settings.first_step.clamp(settings.min_step, settings.max_step)
   Pace {
@@ -81,6 +89,11 @@ pub fn Pace.new(settings: Settings) -> Pace {
 pub fn Pace.note_accepted(edit self, ticks: Int, worst: Reading) {
   claim identical(@settings, old @settings)
   claim not @is_fresh
+  claim every component: Size {
+    if @suspects(component) {
+      (old self).suspects(component) or component == worst.component
+    }
+  }
 
   @is_fresh = false
 
@@ -119,6 +132,7 @@ pub fn Pace.note_rejected(edit self, ticks: Int, cause: Cause) {
   claim identical(@settings, old @settings)
   claim @longest < ticks
   claim @is_fresh == old @is_fresh
+  claim every component: Size { @suspects(component) == blames(cause, component) }
 
   @limit = match cause {
     :over_tolerance(Reading { component, .. }) | :not_finite(component) => :component(component)

@@ -1,7 +1,7 @@
 // Rules about a whole run, proved of functions that call the package as a user would. Nothing
 // imports this file.
 
-import ./stepsize { Controller, Step }
+import ./stepsize { Controller, Settings, Step }
 
 // Anything that a caller can do to a run. A step may be any at all, such as one that was held while
 // stops were added, or one from another run.
@@ -10,6 +10,10 @@ pub type Action =
   | not_converged(Step)
   | add_stop(Int)
   | add_discontinuity(Int)
+
+spec fn passes_in(action: Action, component: Size) -> Bool {
+  action is :judge(_, errors, _) and component < errors.size
+}
 
 // Returns the step that was accepted, if one was. A call that fails is ignored.
 fn act(edit run: Controller, action: Action) -> Step? {
@@ -28,6 +32,12 @@ fn act(edit run: Controller, action: Action) -> Step? {
   claim every tick: Int {
     if (old run).is_discontinuity(tick) {
       run.is_discontinuity(tick) or (tick == run.position() and run.is_cautious())
+    }
+  }
+
+  claim every component: Size {
+    if run.suspects(component) {
+      (old run).suspects(component) or passes_in(action, component)
     }
   }
 
@@ -169,4 +179,25 @@ pub fn steps_without_and_with_restart(
   }
 
   (after_plain, try abrupt.next_step())
+}
+
+// Starts a run, and returns the step that it offers after some calls. If a component limits that
+// step, it's one that a call passed in.
+pub fn step_after(start: Int, end: Int, settings: Settings, actions: [Action]) -> Step? {
+  claim if succeeds and result is some(step) and step.limit is :component(component) {
+    actions.any(action => passes_in(action, component))
+  }
+
+  var run = Controller(start, end, settings)
+  for done, action in actions {
+    invariant every component: Size {
+      if run.suspects(component) {
+        any i in 0..done { passes_in(actions[i], component) }
+      }
+    }
+
+    _ = act(edit run, action)
+  }
+
+  run.next_step()
 }

@@ -108,6 +108,10 @@ pub fn Controller.new(start: Int, end: Int, settings: Settings) -> Controller fa
     every tick: Int { not result.is_discontinuity(tick) }
   }
 
+  claim if succeeds {
+    every component: Size { not result.suspects(component) }
+  }
+
   if end < start or end.checked_sub(start) is none { fail :bad_span }
   if options.first_bad(settings) is some(setting) { fail :bad_setting(setting) }
   Controller { course: Course.new(start, end), pace: Pace.new(settings), stuck: none }
@@ -171,6 +175,13 @@ pub fn Controller.next_step(self) -> Step? fails Stuck {
   claim fails == @is_stuck()
   claim if succeeds { (result is none) == (@position() == @end()) }
   claim if succeeds and result is some(step) { @fits(step) }
+  claim if succeeds and result is some(step) {
+    (step.limit is :stop) == (step.ends_at_stop and step.ticks() < @longest())
+  }
+
+  claim if succeeds and result is some(step) and step.limit is :component(component) {
+    @suspects(component)
+  }
 
   if @stuck is some(stuck) { fail stuck }
   from = @course.position
@@ -282,6 +293,16 @@ pub spec fn Controller.is_cautious(self) -> Bool {
   @position() == @end() or @longest() <= max(@first_step(), @min_step())
 }
 
+// Whether a step's limit could name this component before another verdict has.
+pub spec fn Controller.suspects(self, component: Size) -> Bool { @pace.suspects(component) }
+
+spec fn names(verdict: Verdict, component: Size) -> Bool {
+  match verdict {
+    :accepted(worst) => worst.component == component
+    :rejected(cause) | :stuck(cause) => accuracy.blames(cause, component)
+  }
+}
+
 // No step that's longer than this is offered or judged.
 pub spec fn Controller.longest(self) -> Int { @pace.longest }
 
@@ -323,9 +344,14 @@ pub spec fn Controller.stays_put(self, before: Controller) -> Bool {
 
 // What adding a stop does to the run.
 pub spec fn Controller.gains_stop(self, before: Controller, stop: Int) -> Bool {
-  @stays_put(before) and @is_stuck() == before.is_stuck() and every tick: Int {
-    @is_stop(tick) == (before.is_stop(tick) or (tick == stop and @position() < stop <= @end()))
-  }
+  @stays_put(before)
+    and @is_stuck() == before.is_stuck()
+    and (every component: Size {
+      if @suspects(component) { before.suspects(component) }
+    })
+    and every tick: Int {
+      @is_stop(tick) == (before.is_stop(tick) or (tick == stop and @position() < stop <= @end()))
+    }
 }
 
 // What a verdict on a step does to the run.
@@ -337,6 +363,9 @@ pub spec fn Controller.follows(self, before: Controller, step: Step, verdict: Ve
     })
     and (every tick: Int {
       @is_discontinuity(tick) == (before.is_discontinuity(tick) and tick != @position())
+    })
+    and (every component: Size {
+      if @suspects(component) { before.suspects(component) or names(verdict, component) }
     })
     and match verdict {
       :accepted(_) => @position() == step.to

@@ -340,6 +340,12 @@ test "the limiting component is named as it changes" {
   expect run.limit_after([0.1, 0.1, F64.nan()]) == :component(2)
 }
 
+test "a limit keeps the index that an earlier step's errors had" {
+  var run = Controller(0, far, plain)
+  expect run.limit_after([0.1, 0.1, F64.nan()]) == :component(2)
+  expect run.limit_after([0.1]) == :component(2)
+}
+
 test "no component is blamed when something else sets the length" {
   var run = Controller(0, far, Settings { ..plain, max_step: 100_000 })
   expect run.step().limit == :first_step
