@@ -89,5 +89,11 @@ pub fn even_step(distance: Int, longest: Int) -> Int {
   // A step that doesn't land is over half of what's allowed, and leaves about as much again.
   claim if result < distance { 2 * result > longest and distance - result >= result - 1 }
 
+  // What's left takes one step fewer, so evening out costs no extra step.
+  claim (distance - result).ceil_div(longest) == distance.ceil_div(longest) - 1
+
+  // The step is an equal share of the distance, rounded up.
+  claim (result - 1) * distance.ceil_div(longest) < distance <= result * distance.ceil_div(longest)
+
   distance.ceil_div(distance.ceil_div(longest))
 }

@@ -174,7 +174,11 @@ fn Controller.planned_ticks(self) -> Int {
 pub fn Controller.next_step(self) -> Step? fails Stuck {
   claim fails == @is_stuck()
   claim if succeeds { (result is none) == (@position() == @end()) }
-  claim if succeeds and result is some(step) { @fits(step) }
+  claim if succeeds and result is some(step) { @fits(step) and @is_even(step) }
+  claim if succeeds and result is some(step) and not step.ends_at_stop {
+    2 * step.ticks() > @min_step()
+  }
+
   claim if succeeds and result is some(step) {
     (step.limit is :stop) == (step.ends_at_stop and step.ticks() < @longest())
   }
@@ -325,6 +329,14 @@ pub spec fn Controller.fits(self, step: Step) -> Bool {
         step.to <= tick and (step.ends_at_stop or tick - step.to >= step.ticks() - 1)
       }
     }
+}
+
+// Whether the step is an equal share of the way to the nearest stop, rounded up, when that's
+// divided into as few steps as the allowed length permits.
+pub spec fn Controller.is_even(self, step: Step) -> Bool {
+  distance = @course.next_stop() - @position()
+  steps = distance.ceil_div(@longest())
+  (step.ticks() - 1) * steps < distance <= step.ticks() * steps
 }
 
 pub spec fn Controller.has_same_bounds(self, before: Controller) -> Bool {
