@@ -28,8 +28,25 @@ pub table Setting | rule: Str {
   safety          | "over 0 and at most 1"
 }
 
+pub spec fn is_in_range(settings: Settings, setting: Setting) -> Bool {
+  match setting {
+    :error_order => 0.0 < settings.error_order < F64.infinity()
+    :first_step => settings.first_step >= 1
+    :min_step => settings.min_step >= 1
+    :max_step => settings.max_step >= settings.min_step
+    :max_growth => 1.0 < settings.max_growth < F64.infinity()
+    :safety => 0.0 < settings.safety <= 1.0
+  }
+}
+
 // Returns the first setting that's out of its range. Each test is worded so that NaN fails it.
 pub fn first_bad(settings: Settings) -> Setting? {
+  claim if result is some(bad) {
+    not is_in_range(settings, bad)
+  } else {
+    every setting: Setting { is_in_range(settings, setting) }
+  }
+
   if not (settings.error_order.is_finite() and settings.error_order > 0.0) { return :error_order }
   if settings.first_step < 1 { return :first_step }
   if settings.min_step < 1 { return :min_step }

@@ -185,6 +185,13 @@ test "errors that can't be judged are refused" {
   expect run.judge(run.step(), [0.0, 0.0], [1.0, -1.0]) fails :negative_tolerance(1)
 }
 
+test "a tolerance of zero isn't refused as negative" {
+  var run = Controller(0, far, plain)
+  zero = each(0.0, -0.0)
+  expect run.judge(run.step(), [0.0], [zero]) is :accepted(_)
+  expect run.judge(run.step(), [5e-324], [zero]) is :rejected(:over_tolerance(_))
+}
+
 test "a run may be empty, but can't go backward or be too long to count" {
   expect Controller(5, 5, plain).next_step() is none
   expect Controller(5, 4, plain) fails :bad_span
@@ -207,6 +214,31 @@ test "a bad setting is named" {
   expect refusal(Settings { ..plain, min_step: 0 }) == "min_step has to be at least 1"
   expect refusal(Settings { ..plain, min_step: 2, max_step: 1 })
     == "max_step has to be at least min_step"
+}
+
+test "the defaults are those in the README" {
+  settings = Settings { error_order: 1.0, first_step: 1000 }
+  expect settings.min_step == 1 and settings.max_step == Int.max_value()
+  expect settings.max_growth == 5.0 and settings.safety == 0.8 and settings.filter == :balanced
+}
+
+test "a refusal says what was wrong" {
+  (misuse, message) = each(
+    (Misuse.bad_span, "the end has to be from 0 to 2^63 - 1 ticks after the start"),
+    (Misuse.stop_is_behind(7), "the run has already passed tick 7"),
+    (Misuse.stale_step, "that step no longer fits the run, so ask for the next one"),
+    (Misuse.no_components, "a step needs at least one error to be judged by"),
+    (Misuse.sizes_differ, "there has to be one tolerance for each error"),
+    (Misuse.negative_tolerance(2), "the tolerance of component 2 is negative"),
+  )
+  expect "{misuse}" == message
+}
+
+test "a stuck run says why" {
+  expect "{Stuck { position: 7, ticks: 1, cause: :not_finite(2) }}"
+    == "stuck at tick 7: component 2 isn't finite in a step of 1 tick"
+  expect "{Stuck { position: 7, ticks: 1, cause: :not_converged }}"
+    == "stuck at tick 7: the solver didn't converge in a step of 1 tick"
 }
 
 test "the step after a retry is no longer than it" {
@@ -381,4 +413,9 @@ test "a relative tolerance goes by the larger value, and rejects an overflow" {
   var run = Controller(0, far, plain)
   overflowed = tolerance(1.0, 0.5, 2.0, F64.infinity())
   expect run.judge(run.step(), [0.0], [overflowed]) == :rejected(:not_finite(0))
+}
+
+test "a relative tolerance is NaN if either value isn't finite" {
+  bad = each(F64.nan(), F64.infinity(), -F64.infinity())
+  expect tolerance(1.0, 0.5, bad, 2.0).is_nan() and tolerance(1.0, 0.5, 2.0, bad).is_nan()
 }
