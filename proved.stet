@@ -109,6 +109,7 @@ pub fn retry_is_shorter(edit run: Controller, rejection: Action, actions: [Actio
 
   if verdict is :accepted(_) or run.is_stuck() { return true }
   for action in actions {
+    // Only an accepted step can raise the allowed length again.
     invariant run.longest() < rejected.ticks() and run.position() == rejected.from < run.end()
 
     if act(edit run, action) is some(retry) { return is_shorter(retry, rejected) }
@@ -139,7 +140,6 @@ pub fn steps_after_adding(
   run.add_discontinuity(discontinuity)
   var steps = List<Step>()
   for action in actions {
-    invariant run.has_same_bounds(old run)
     invariant if run.position() < discontinuity { run.is_discontinuity(discontinuity) }
     invariant if run.position() == discontinuity { run.is_cautious() }
 
