@@ -12,6 +12,8 @@
 4. No step jumps over a required stop, or the end.
 5. The approach to a stop is even, and never leaves me a sliver of a step.
 6. A run is only called finished at its end, and only called stuck when a step of my minimum length or less was rejected.
+7. A discontinuity stays one until the run reaches it, and the step after it is short.
+8. A component that's named is one that I passed in, and a verdict's reading is of the worst one.
 
 ## Other rules
 - An error equal to its tolerance passes, and its sign is ignored. A tolerance may be zero or infinite. A NaN tolerance rejects the step, and a negative one is refused.

@@ -58,16 +58,30 @@ A call with bad arguments fails with a `Misuse`, and changes nothing.
 Choose a tick that's much shorter than any step you expect. A run can be 2^63 - 1 ticks long, which is 292 years of nanoseconds.
 
 ## What's proved
-For any errors, tolerances and order of calls:
-- A step that's judged is accepted exactly when every error is finite and within its tolerance. One that didn't converge is never accepted. The component that a rejection blames really has that fault.
-- After a rejection, the run is stuck, or every step is strictly shorter until one is accepted.
+For any errors, tolerances and order of calls, including a step that you held while adding stops:
+- A step that's judged is accepted exactly when every error is finite and within its tolerance. One that didn't converge is never accepted. A step that was just offered is never refused as stale.
+- After a rejection for any cause, the run is stuck, or every step is strictly shorter until one is accepted.
 - Accepted steps add up exactly to the distance covered.
-- No step jumps over a stop or the end, or is longer than `max_step`.
-- A step that doesn't land on the next stop leaves at least its own length, less one tick, before it.
-- `next_step` returns none only at the end. A run only gets stuck when a step of `min_step` or less is rejected.
+- No step that's offered or accepted jumps over a stop or the end, or is longer than `max_step`. Its `ends_at_stop` is true exactly when it lands on one.
+- If such a step doesn't land on the next stop, it leaves at least its own length, less one tick, before it. A stop that you add after a step was accepted can be any distance on.
+- A step that's offered is an equal share of the way to the next stop, in as few steps as the allowed length permits. Unless it lands there, it's over half of `min_step`.
+- A discontinuity stays one until it's reached, even if you add a plain stop there. The step after it is no longer than `first_step`, and the first one offered is at most a tenth of what would have followed a plain stop. Both bounds give way to `min_step`.
+- The component that a rejection blames really has that fault. The one named on acceptance is one of those passed in, its ratio is right, and no other has a greater one. The same goes for a step that's over tolerance, among the components that are over.
+- A step's `limit` only names a component that some call passed in, and is `:stop` exactly when the step lands on one short of the allowed length.
+- `next_step` returns none only at the end. A run only gets stuck when a step of `min_step` or less is rejected, and then stays stuck.
+- A run starts exactly when its span and settings are in range. A call that fails changes nothing.
 - The package's own code can't overflow or index out of range.
 
-The claims are in stepsize.stet, and those about a whole run are in proved.stet.
+The claims are in stepsize.stet, and those about a whole run are in proved.stet. They stop at the controller: your error estimates are taken on trust, and so is the library's sorted map not running out of memory.
 
 ## What's only tested
-How good the lengths are: the filters, the limits on growth, the size of a retry, restarts, and that evening out costs no extra step. So are which component is named as the worst, a step's `limit`, the `tolerance` helper, and the ranges that settings are checked against. The tests include a real integrator on an orbit, a stiff problem and a solution that blows up.
+- How the allowed length is chosen within those bounds: the filters, the limits on growth and on cuts, the size of a retry, how far under its bounds a restart is, and what a restart or a failure to converge forgets.
+- That a step's `limit` gives the right component or reason, apart from `:stop`.
+- Which component is named in a tie, and that one that isn't finite comes first.
+- Which `Misuse` a refused call gives, what `Stuck` holds, and their messages.
+- The `tolerance` helper and the settings' defaults.
+
+The tests include a real integrator on an orbit, a stiff problem and a solution that blows up, and generated runs in which steps are held while stops are added.
+
+## What's checked at run time
+A call's arguments: the settings and the span, that a stop isn't behind the run, that a step isn't stale, and that there are errors, each with a tolerance that isn't negative. A failed check is a `Misuse`.

@@ -34,7 +34,7 @@ pub spec fn is_to_blame(cause: Cause, errors: [F64], tolerances: [F64]) -> Bool 
   }
 }
 
-// An error as a multiple of its tolerance. No error is no multiple, even of a tolerance of zero.
+// An error as a multiple of its tolerance. For no error it's zero, whatever the tolerance.
 spec fn ratio_of(error: F64, tolerance: F64) -> F64 {
   if error == 0.0 { 0.0 } else { error.abs() / tolerance.abs() }
 }
