@@ -62,6 +62,15 @@ test "an accepted step cuts the length to a fifth at most, whatever margin is as
   expect run.lengths_after([1.0, 1.0, 1.0]) == [200_000, 40_000, 15_924]
 }
 
+test "a downward trend stops cutting the length once the errors are negligible" {
+  var run = Controller(0, far, Settings { ..plain, first_step: 1_000_000, filter: :predictive })
+  expect run.lengths_after([1.0, 1.0, 1e300, 1.0]) == [1_000_000, 1_000_000, 100_000, 20_000]
+
+  // It's still the component that was rejected that keeps the step this short.
+  expect run.lengths_after([0.0]) == [20_000] and run.step().limit == :component(0)
+  expect run.lengths_after([0.0]) is [next] and next > 20_000 and run.step().limit == :growth
+}
+
 test "first_step is brought within the bounds" {
   expect Controller(0, far, Settings { ..plain, max_step: 10 }).step().ticks() == 10
   expect Controller(0, far, Settings { ..plain, min_step: 5000 }).step().ticks() == 5000
