@@ -123,3 +123,39 @@ test "extreme settings and errors never stop a run from speeding up again" {
 
   expect run.position() == Int.max_value()
 }
+
+// How many times longer a step could have been is 2 to this power.
+type Headroom = Int where -6 <= it <= 6
+type Trial = error(Headroom) | exact | not_converged
+
+test "a step only gets shorter for a reason, and its limit names that reason" (
+  trials: List<Trial>,
+) {
+  // The end is so far off that each step has the full length that's allowed.
+  settings = Settings {
+    error_order: 2.0,
+    first_step: 1 << 20,
+    min_step: 100,
+    max_step: 1 << 28,
+    max_growth: each(1.1, 5.0, 100.0),
+    filter: each(Filter.all),
+  }
+
+  var run = Controller(0, 1 << 62, settings)
+  for trial in trials {
+    step = run.next_step() else panic("the end is out of reach")
+    verdict = match trial {
+      :error(headroom) => run.judge(step, [0.0, 0.25.powi(headroom)], [1.0, 1.0])
+      :exact => run.judge(step, [0.0, 0.0], [1.0, 1.0])
+      :not_converged => run.report_not_converged(step)
+    }
+
+    if verdict is :stuck(_) { break }
+    next = run.next_step() else panic("the end is out of reach")
+    if next.ticks() < step.ticks() {
+      // From 4 on, the step could have been over ten times as long, even with the margin.
+      expect trial is :error(-6..=3) | :not_converged
+      expect next.limit == if trial is :not_converged { :not_converged } else { :component(1) }
+    }
+  }
+}
