@@ -24,6 +24,7 @@
 - A step that didn't converge or wasn't finite is retried at a quarter, and the allowed length then grows by a fifth at most for eight steps, or until another rejection or a restart.
 - The errors before such a step, or before a restart, are forgotten. Those before a step that's over tolerance are kept.
 - An accepted step leaves the allowed length at a fifth of what it was, or more, unless it lands on a discontinuity.
+- An error that would allow ten times the length or more doesn't shorten it, whatever trend the filter sees. If the length then stays as it was, so does the limit.
 - A step's limit is `:stop` only if it lands on one and is shorter than the allowed length.
 - A retry or a restart never allows less than `min_step`, and is evened out like any other step.
 - A step that a stop cut to half the allowed length or less doesn't affect later lengths, unless it's rejected.

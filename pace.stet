@@ -32,7 +32,7 @@ const steps_after_breakdown = 8
 
 // What keeps a step from being longer.
 pub type Limit =
-  | component(Size)  // This component's error, in the last step or in one that was just rejected.
+  | component(Size)  // This component's error, in the last step or in a recent one.
   | not_converged    // A recent failure to converge.
   | first_step
   | restart
@@ -113,6 +113,10 @@ pub fn Pace.note_accepted(edit self, ticks: Int, worst: Reading) {
       growth_limit = @brake.reason
     }
   }
+
+  // The filter may still see a downward trend, but an error this small is no reason to follow it.
+  // The length stays as it is, and so does what limited it.
+  if headroom == max_headroom and factor <= 1.0 { return }
 
   @aim_for(@wanted * factor.clamp(sharpest_cut, growth), @settings.max_step)
   @limit = if @longest == @settings.max_step {
