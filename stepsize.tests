@@ -428,3 +428,10 @@ test "a relative tolerance is NaN if either value isn't finite" {
   bad = each(F64.nan(), F64.infinity(), -F64.infinity())
   expect tolerance(1.0, 0.5, bad, 2.0).is_nan() and tolerance(1.0, 0.5, 2.0, bad).is_nan()
 }
+
+test "an infinite relative tolerance doesn't reject a component that stays at zero" {
+  var run = Controller(0, far, plain)
+  allowed = tolerance(1e-6, F64.infinity(), 0.0, 0.0)
+  expect run.judge(run.step(), [0.0], [allowed]) is :accepted(_)
+  expect allowed == 1e-6
+}
