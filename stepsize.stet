@@ -80,6 +80,13 @@ Misuse is Shown {
 // The usual tolerance for a component that went from `before` to `after` in a step. It's NaN if
 // either isn't finite, so that a trial that overflowed is rejected, and not given unlimited room.
 pub fn tolerance(absolute: F64, relative: F64, before: F64, after: F64) -> F64 {
+  // A finite trial always gets at least the absolute tolerance, and so never a NaN.
+  claim if before.is_finite() and after.is_finite() {
+    if absolute >= 0.0 and relative >= 0.0 { result >= absolute }
+  } else {
+    result.is_nan()
+  }
+
   if not (before.is_finite() and after.is_finite()) { return F64.nan() }
   absolute + relative * max(before.abs(), after.abs())
 }
