@@ -17,6 +17,7 @@
 
 ## Other rules
 - An error equal to its tolerance passes, and its sign is ignored. A tolerance may be zero or infinite. A NaN tolerance rejects the step, and a negative one is refused.
+- For a component that's zero before and after a step, `tolerance` gives the absolute tolerance, even if the relative one is infinite.
 - A step with no components is refused, and the number of components may change between steps. A limit's index is into the errors that caused it, which needn't be the latest.
 - If components tie for worst, the first is named. One that isn't finite is named ahead of any that's over tolerance.
 - The distance to the next stop is divided into as few equal steps as the allowed length permits, however far off it is.

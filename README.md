@@ -69,6 +69,7 @@ For any errors, tolerances and order of calls, including a step that you held wh
 - The component that a rejection blames really has that fault. The one named on acceptance is one of those passed in, its ratio is right, and no other has a greater one. The same goes for a step that's over tolerance, among the components that are over.
 - A step's `limit` only names a component that some call passed in, and is `:stop` exactly when the step lands on one short of the allowed length.
 - `next_step` returns none only at the end. A run only gets stuck when a step of `min_step` or less is rejected, and then stays stuck.
+- `tolerance` is NaN for a value that isn't finite. Otherwise it's at least `absolute`, if that and `relative` are zero or more.
 - A run starts exactly when its span and settings are in range. A call that fails changes nothing.
 - The package's own code can't overflow or index out of range.
 
@@ -79,7 +80,7 @@ The claims are in stepsize.stet, and those about a whole run are in proved.stet.
 - That a step's `limit` gives the right component or reason, apart from `:stop`.
 - Which component is named in a tie, and that one that isn't finite comes first.
 - Which `Misuse` a refused call gives, what `Stuck` holds, and their messages.
-- The `tolerance` helper and the settings' defaults.
+- The exact value that `tolerance` gives, and the settings' defaults.
 
 The tests include a real integrator on an orbit, a stiff problem and a solution that blows up, and generated runs in which steps are held while stops are added.
 

@@ -88,7 +88,9 @@ pub fn tolerance(absolute: F64, relative: F64, before: F64, after: F64) -> F64 {
   }
 
   if not (before.is_finite() and after.is_finite()) { return F64.nan() }
-  absolute + relative * max(before.abs(), after.abs())
+  size = max(before.abs(), after.abs())
+  if size == 0.0 and relative == F64.infinity() { return absolute }  // Their product is NaN.
+  absolute + relative * size
 }
 
 // One run, from its start to its end. To be able to go back, keep a copy.
