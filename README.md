@@ -38,9 +38,11 @@ It prints `y = 0.3679 at tick 1000000` and `y = 0.1353 at tick 2000000`. demo/ma
 | `position()`, `covered()`, `end()`, `is_stuck()` | Say where the run is. |
 | `tolerance(absolute, relative, before, after)` | Works out the usual mixed tolerance for one component. |
 
-A step has `from`, `to`, `ticks()`, `ends_at_stop` and `limit`, which says what keeps it from being longer. That's `:component(i)`, where i is an index into your errors, or else `:not_converged`, `:first_step`, `:restart`, `:growth`, `:max_step` or `:stop`.
+A step has `from`, `to`, `ticks()`, `ends_at_stop` and `limit`, which says what keeps it from being longer. That's `:component(i)`, where i is an index into your errors, or else `:not_converged`, `:first_step`, `:restart`, `:growth`, `:max_step` or `:stop`. The index may come from several steps back, so check it if your number of components can shrink.
 
 If a trial shows an event inside the step, don't judge it. Add a stop or a discontinuity at the event, and ask for the next step again. Do the same if you add a stop at the step's end or less than a step after it, since the step that you hold would then be refused as `:stale_step`. For a stop at its end, the new step covers the same ticks, so you can reuse your trial.
+
+A restart is sized by the stops that it knows of. If you schedule events one at a time, add the next stop before you restart.
 
 A call with bad arguments fails with a `Misuse`, and changes nothing.
 
@@ -65,7 +67,8 @@ For any errors, tolerances and order of calls, including a step that you held wh
 - No step that's offered or accepted jumps over a stop or the end, or is longer than `max_step`. Its `ends_at_stop` is true exactly when it lands on one.
 - If such a step doesn't land on the next stop, it leaves at least its own length, less one tick, before it. A stop that you add after a step was accepted can be any distance on.
 - A step that's offered is an equal share of the way to the next stop, in as few steps as the allowed length permits. Unless it lands there, it's over half of `min_step`.
-- A discontinuity stays one until it's reached, even if you add a plain stop there. The step after it is no longer than `first_step`, and the first one offered is at most a tenth of what would have followed a plain stop. Both bounds give way to `min_step`.
+- A discontinuity stays one until it's reached, even if you add a plain stop there. The step after it is no longer than `first_step`, or `min_step` if that's more.
+- When an accepted step lands on a discontinuity, the next one offered is at most a tenth of what a plain stop would have led to, or `min_step` if that's more. This only counts the stops that were added before the restart.
 - The component that a rejection blames really has that fault. The one named on acceptance is one of those passed in, its ratio is right, and no other has a greater one. The same goes for a step that's over tolerance, among the components that are over.
 - A step's `limit` only names a component that some call passed in, and is `:stop` exactly when the step lands on one short of the allowed length.
 - `next_step` returns none only at the end. A run only gets stuck when a step of `min_step` or less is rejected, and then stays stuck.
@@ -76,7 +79,7 @@ For any errors, tolerances and order of calls, including a step that you held wh
 The claims are in stepsize.stet, and those about a whole run are in proved.stet. They stop at the controller: your error estimates are taken on trust, and so is the library's sorted map not running out of memory.
 
 ## What's only tested
-- How the allowed length is chosen within those bounds: the filters, the limits on growth and on cuts, the size of a retry, how far under its bounds a restart is, and what a restart or a failure to converge forgets.
+- How the allowed length is chosen within those bounds: the filters, the limits on growth and on cuts, the size of a retry, how far under its bounds a restart is, and what a restart or a failure to converge forgets. So nothing proves that a run takes a sensible number of steps.
 - That a step's `limit` gives the right component or reason, apart from `:stop`.
 - Which component is named in a tie, and that one that isn't finite comes first.
 - Which `Misuse` a refused call gives, what `Stuck` holds, and their messages.
