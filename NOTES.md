@@ -4,6 +4,10 @@
 - **How do several components' errors combine?** The spec doesn't say. A step is over tolerance if any one component is. A root mean square would let one bad component hide among many good ones.
 - **Can a stuck run go on?** The spec doesn't say. Stuck is final, and a caller who wants to go on starts a new controller at that position.
 - **May a step that's already been tried leave a sliver before a stop that was added since?** The spec doesn't say. It's refused as stale, so the approach stays even and the caller loses that trial.
+- **Should a run that crawls be called stuck?** The spec only speaks of rejections. An error that passes but doesn't fall with the length, such as noise at half the tolerance with an order of 5, takes the step down to `min_step`. The run then goes on there, and says nothing but the limit. Calling it stuck would end runs that could have finished.
+- **Should a stop that's added just after a restart make it shorter?** The spec doesn't say. It doesn't, so the first step may go all the way to that stop, where it would have gone a tenth of the way had the stop come first. Resizing the restart would make more held steps stale.
+- **Must the step after a discontinuity be shorter than the one before?** The spec only says "cautiously". It's a tenth of the planned step, after growth, so with a `max_growth` of 10 or more and tiny errors it can be as long as the one before. It's never over `first_step`.
+- **What should a limit say once its component is gone?** The spec doesn't say whether components may come and go. The limit keeps the old index for a while, such as eight steps after an error that isn't finite, so it can be past the end of the latest errors. The alternative is to refuse a change in their number.
 
 ## Rules that must always hold
 1. A step that's over tolerance, has an error that isn't a number, or didn't converge is never accepted.
