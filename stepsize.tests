@@ -435,3 +435,71 @@ test "an infinite relative tolerance doesn't reject a component that stays at ze
   expect run.judge(run.step(), [0.0], [allowed]) is :accepted(_)
   expect allowed == 1e-6
 }
+
+// Gives each of the next steps the same error, and returns them. It stops early at the end.
+fn Controller.steps_with(edit self, count: Size, error: F64) -> List<Step> {
+  var steps = List<Step>()
+  while steps.size < count and @next_step() is some(step) {
+    _ = @report(error)
+    steps.push(step)
+  }
+
+  steps
+}
+
+fn lengths_and_limits(steps: [Step]) -> List<(Int, Limit)> {
+  steps.map(step => (step.ticks(), step.limit))
+}
+
+// With these, half the tolerance asks for 0.92 of the length, however short that is.
+const fifth_order = Settings { error_order: 5.0, first_step: 1_000_000 }
+const from_min_step = Settings { ..fifth_order, first_step: 10, min_step: 10, max_step: 100 }
+
+test "a run whose errors have a floor gets to its end" {
+  var run = Controller(0, 1_000_000_000, Settings { ..fifth_order, filter: each(Filter.all) })
+  steps = run.steps_with(200, 0.5)
+  expect run.position() == run.end()
+  expect steps.all(step => step.ticks() >= 99_000)
+}
+
+test "a restart ends the doubling, and a run with a floor gets going again after each" {
+  var run = Controller(0, 1_000_000_000, Settings { ..fifth_order, filter: each(Filter.all) })
+  for n in 1..10 { run.add_discontinuity(n * 100_000_000) }
+  steps = run.steps_with(2000, 0.5)
+  expect run.position() == run.end()
+  for n in 1..10 {
+    at = steps.find_where(step => step.from == n * 100_000_000) else panic("it was jumped")
+    expect steps[at].ticks() == 1_000_000 and steps[at + 1].ticks() == 916_667
+  }
+}
+
+test "a cut to under min_step doubles the length instead, up to max_step" {
+  var run = Controller(0, 1_000_000, from_min_step)
+  expect lengths_and_limits(run.steps_with(6, 0.5)) == [
+    (10, :first_step),
+    (20, :growth),
+    (40, :growth),
+    (80, :growth),
+    (100, :max_step),
+    (100, :max_step),
+  ]
+}
+
+test "a rejection ends the doubling, and the errors choose the length again" {
+  var run = Controller(0, 1_000_000, from_min_step)
+  expect run.lengths_after([0.5, 0.5, 0.5]) == [20, 40, 80]
+  expect run.report(10.0) is :rejected(_)
+  expect lengths_and_limits(run.steps_with(3, 0.5))
+    == [(40, :component(0)), (38, :component(0)), (37, :component(0))]
+}
+
+test "an error that falls with the length settles it, and no step is rejected" {
+  var run = Controller(0, 1_000_000_000, Settings { ..fifth_order, first_step: 1000 })
+  var lengths = List<Int>()
+  while run.next_step() is some(step) {
+    expect run.report((F64(step.ticks()) / 100_000.0).powi(5)) is :accepted(_)
+    lengths.push(step.ticks())
+  }
+
+  expect lengths.size == 12_506 and lengths[..5] == [1000, 5000, 25_000, 31_697, 43_775]
+}
