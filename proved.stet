@@ -123,6 +123,34 @@ fn is_shorter(retry: Step, rejected: Step) -> Bool {
   retry.from == rejected.from and retry.to < rejected.to
 }
 
+// Makes calls for as long as no step is rejected and the run doesn't pass `until`. If it has no
+// discontinuity up to there, it's left with at least a tenth of the length that it allowed at
+// first. It may begin in any state, so that's a tenth of the most since the last rejection or
+// restart.
+pub fn pass_steps(edit run: Controller, until: Int, actions: [Action]) {
+  spec is_smooth = every tick: Int {
+    if (old run).is_discontinuity(tick) { tick > until }
+  }
+
+  claim if is_smooth { 10 * run.longest() >= old run.longest() }
+
+  if run.position() > until { return }
+  for action in actions {
+    {
+      match action {
+        :judge(step, errors, tolerances) => {
+          var trial = copy run
+          if step.to > until or trial.judge(step, errors, tolerances) is not :accepted(_) { return }
+          run = trial
+        }
+        :not_converged(_) => return
+        :add_stop(tick) => run.add_stop(tick)
+        :add_discontinuity(tick) => if tick > until { run.add_discontinuity(tick) } else { return }
+      }
+    } catch _ {}
+  }
+}
+
 // Adds a discontinuity, and returns the accepted steps from then on. Whatever comes in between, the
 // one that starts at the discontinuity is no longer than first_step, or min_step if that's more.
 pub fn steps_after_adding(

@@ -159,3 +159,52 @@ test "a step only gets shorter for a reason, and its limit names that reason" (
     }
   }
 }
+
+test "errors that pass never take a step under a tenth of the longest since a rejection" (
+  trials: List<Trial>,
+) {
+  // With so wide a margin, even a headroom of 2 asks for a shorter step.
+  settings = Settings {
+    error_order: 2.0,
+    first_step: 1 << 20,
+    max_step: 1 << 28,
+    safety: each(0.3, 0.8),
+    filter: each(Filter.all),
+  }
+
+  var run = Controller(0, 1 << 62, settings), most = 0
+  for trial in trials {
+    step = run.next_step() else panic("the end is out of reach")
+    most = max(most, step.ticks())
+    expect 10 * step.ticks() >= most
+    verdict = match trial {
+      :error(headroom) => run.judge(step, [0.25.powi(headroom)], [1.0])
+      :exact => run.judge(step, [0.0], [1.0])
+      :not_converged => run.report_not_converged(step)
+    }
+
+    if verdict is :stuck(_) { break }
+    if verdict is :rejected(_) { most = 0 }
+  }
+}
+
+// At order 5, an error of this many hundredths of the tolerance always asks for a shorter step.
+type Floor = Int where 50 <= it <= 100
+
+test "a floor under the errors never makes a run crawl, at min_step or above it" (
+  floor: Floor,
+  least: u16,
+  above: u32,
+  filter: Filter,
+) {
+  min_step = Int(least) + 1
+  first_step = min_step + Int(above)
+  settings = Settings { error_order: 5.0, first_step, min_step, filter }
+  var run = Controller(0, 1000 * first_step, settings)
+  for _ in 0..200 {
+    step = run.next_step() else break
+    expect run.judge(step, [F64(floor) / 100.0], [1.0]) is :accepted(_)
+  }
+
+  expect run.position() == run.end()
+}
