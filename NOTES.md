@@ -4,7 +4,6 @@
 - **How do several components' errors combine?** The spec doesn't say. A step is over tolerance if any one component is. A root mean square would let one bad component hide among many good ones.
 - **Can a stuck run go on?** The spec doesn't say. Stuck is final, and a caller who wants to go on starts a new controller at that position.
 - **May a step that's already been tried leave a sliver before a stop that was added since?** The spec doesn't say. It's refused as stale, so the approach stays even and the caller loses that trial.
-- **Should a run that crawls be called stuck?** The spec only speaks of rejections. An error that passes but doesn't fall with the length, such as noise at half the tolerance with an order of 5, takes the step down to `min_step`. The run then goes on there, and says nothing but the limit. Calling it stuck would end runs that could have finished.
 - **Should a stop that's added just after a restart make it shorter?** The spec doesn't say. It doesn't, so the first step may go all the way to that stop, where it would have gone a tenth of the way had the stop come first. Resizing the restart would make more held steps stale.
 - **Must the step after a discontinuity be shorter than the one before?** The spec only says "cautiously". It's a tenth of the planned step, after growth, so with a `max_growth` of 10 or more and tiny errors it can be as long as the one before. It's never over `first_step`.
 - **What should a limit say once its component is gone?** The spec doesn't say whether components may come and go. The limit keeps the old index for a while, such as eight steps after an error that isn't finite, so it can be past the end of the latest errors. The alternative is to refuse a change in their number.
@@ -18,6 +17,7 @@
 6. A run is only called finished at its end, and only called stuck when a step of my minimum length or less was rejected.
 7. A discontinuity stays one until the run reaches it, and the step after it is short.
 8. A component that's named is one that I passed in, and a verdict's reading is of the worst one.
+9. Short of a restart, errors that pass never take the allowed length under a tenth of the most that it has been since the start, the last rejection or the last restart.
 
 ## Other rules
 - An error equal to its tolerance passes, and its sign is ignored. A tolerance may be zero or infinite. A NaN tolerance rejects the step, and a negative one is refused.
@@ -29,6 +29,9 @@
 - A step that didn't converge or wasn't finite is retried at a quarter, and the allowed length then grows by a fifth at most for eight steps, or until another rejection or a restart.
 - The errors before such a step, or before a restart, are forgotten. Those before a step that's over tolerance are kept.
 - An accepted step leaves the allowed length at a fifth of what it was, or more, unless it lands on a discontinuity.
+- The allowed length keeps its fraction of a tick, so a doubled length can be one tick over twice the last. It's compared with the tenth and with `min_step` in whole ticks.
+- While the length is doubling, even an error of zero only doubles it. A step that a stop cut to half or less doesn't start the doubling, add to it or end it.
+- A doubled length's limit is `:growth`, unless `max_step` or a hold on growth after a rejection bounds it.
 - An error that would allow ten times the length or more doesn't shorten it, whatever trend the filter sees. If the length then stays as it was, so does the limit.
 - A step's limit is `:stop` only if it lands on one and is shorter than the allowed length.
 - A retry or a restart never allows less than `min_step`, and is evened out like any other step.

@@ -59,10 +59,18 @@ A call with bad arguments fails with a `Misuse`, and changes nothing.
 
 Choose a tick that's much shorter than any step you expect. A run can be 2^63 - 1 ticks long, which is 292 years of nanoseconds.
 
+## Errors that have a floor
+Some estimates never fall below a floor, such as one that counts in a solver's residual. They can pass and still ask for a shorter step every time, and the errors alone can't tell that from a problem that's getting harder.
+
+So an accepted step never cuts the allowed length to under a tenth of the most that it has been since the start, the last rejection or the last restart, or to under `min_step`. One that would doubles it instead, and so does each accepted step after it, until a step is rejected or the run restarts. Then the errors choose the length again. `max_step`, `max_growth` and the holds on growth after a rejection still bound the doubling. Such a run isn't called stuck.
+
+The rule has its limits. A problem that really gets harder may pay one more rejection for each tenfold fall in length. If your errors have a floor, you do better to raise `safety` or the tolerance, until the floor is well under `safety` to the power `error_order`, times the tolerance.
+
 ## What's proved
 For any errors, tolerances and order of calls, including a step that you held while adding stops:
 - A step that's judged is accepted exactly when every error is finite and within its tolerance. One that didn't converge is never accepted. A step that was just offered is never refused as stale.
 - After a rejection for any cause, the run is stuck, or every step is strictly shorter until one is accepted.
+- Between rejections and restarts, the allowed length never falls under a tenth of what it was at any earlier point. A step can be shorter than is allowed, since it's evened out.
 - Accepted steps add up exactly to the distance covered.
 - No step that's offered or accepted jumps over a stop or the end, or is longer than `max_step`. Its `ends_at_stop` is true exactly when it lands on one.
 - If such a step doesn't land on the next stop, it leaves at least its own length, less one tick, before it. A stop that you add after a step was accepted can be any distance on.
@@ -79,7 +87,7 @@ For any errors, tolerances and order of calls, including a step that you held wh
 The claims are in stepsize.stet, and those about a whole run are in proved.stet. They stop at the controller: your error estimates are taken on trust, and so is the library's sorted map not running out of memory.
 
 ## What's only tested
-- How the allowed length is chosen within those bounds: the filters, the limits on growth and on cuts, the size of a retry, how far under its bounds a restart is, and what a restart or a failure to converge forgets. So nothing proves that a run takes a sensible number of steps.
+- How the allowed length is chosen within those bounds: the filters, the limits on growth and on a single cut, when the length doubles, the size of a retry, how far under its bounds a restart is, and what a restart or a failure to converge forgets. So nothing proves that a run takes a sensible number of steps.
 - That a step's `limit` gives the right component or reason, apart from `:stop`.
 - Which component is named in a tie, and that one that isn't finite comes first.
 - Which `Misuse` a refused call gives, what `Stuck` holds, and their messages.

@@ -22,6 +22,12 @@ const min_headroom = 0.1
 // The least that an accepted step's length is multiplied by, however the filter extrapolates.
 const sharpest_cut = 0.2
 
+// Errors that pass divide the length by this at most, over any number of steps. Errors with a floor
+// would go on cutting it for ever, and they look just like a problem that's getting harder. So from
+// there the length is doubled, until a rejection shows what's really too long.
+const deepest_fall = 10
+const doubling = 2.0
+
 // A restart divides the length by at least this.
 const restart_divisor = 10
 
@@ -36,7 +42,7 @@ pub type Limit =
   | not_converged    // A recent failure to converge.
   | first_step
   | restart
-  | growth  // The errors would allow much more, and the length is on its way up.
+  | growth  // The length is on its way up. The errors allow much more, or had cut it too far.
   | max_step
   | stop  // A stop, or the end, is nearer than a full step.
 
@@ -52,11 +58,16 @@ pub type Pace {
   // `longest` before it was rounded down. Without the fraction, a step of one tick couldn't grow
   // by less than double.
   wanted: F64,
+  // The least that errors which pass can cut `longest` to. That's a tenth of the most that it has
+  // been since the start, a rejection or a restart, or min_step if that's more.
+  pub readonly lowest: Int,
+  is_doubling: Bool,  // Since then, errors that passed have asked for less than `lowest`.
   history: History,
   brake: Brake,
   pub readonly is_fresh: Bool,  // No step has been accepted since the start or a restart.
 }
-  claim 1 <= @settings.min_step <= @longest <= @settings.max_step
+  claim 1 <= @settings.min_step <= @lowest <= @longest <= @settings.max_step
+  claim @longest <= 10 * @lowest
   // This is why a restart can leave a fresh run alone.
   claim if @is_fresh { @longest <= max(@settings.first_step, @settings.min_step) }
   // Only the controller knows of stops.
@@ -75,11 +86,22 @@ pub fn Pace.new(settings: Settings) -> Pace {
   claim every component: Size { not result.suspects(component) }
 
   longest = settings.first_step.clamp(settings.min_step, settings.max_step)
+  limit: Limit = if settings.first_step > longest { :max_step } else { :first_step }
+  Pace.fresh(settings, longest, limit)
+}
+
+// A pace that has learned nothing from any step.
+fn Pace.fresh(settings: Settings, longest: Int, limit: Limit) -> Pace {
+  proved require 1 <= settings.min_step <= longest <= settings.max_step
+  proved require longest <= max(settings.first_step, settings.min_step), limit is not :stop
+
   Pace {
     settings,
     longest,
-    limit: if settings.first_step > longest { :max_step } else { :first_step },
+    limit,
     wanted: F64(longest),
+    lowest: max(longest.ceil_div(deepest_fall), settings.min_step),
+    is_doubling: false,
     history: History.new(),
     brake: no_brake,
     is_fresh: true,
@@ -89,6 +111,7 @@ pub fn Pace.new(settings: Settings) -> Pace {
 pub fn Pace.note_accepted(edit self, ticks: Int, worst: Reading) {
   claim identical(@settings, old @settings)
   claim not @is_fresh
+  claim @lowest >= old @lowest
   claim every component: Size {
     if @suspects(component) {
       (old self).suspects(component) or component == worst.component
@@ -104,7 +127,7 @@ pub fn Pace.note_accepted(edit self, ticks: Int, worst: Reading) {
   // The filter is told of the length that was wanted, and not the one that was evened out or
   // rounded, so that it doesn't take the approach to a stop for a trend.
   headroom = (@ideal_length(ticks, worst) / @wanted).clamp(min_headroom, max_headroom)
-  factor = @history.add(@settings.filter, @wanted, headroom)
+  var factor = @history.add(@settings.filter, @wanted, headroom)
   var growth = @settings.max_growth, growth_limit = Limit.growth
   if @brake.steps > 0 {
     @brake.steps -= 1
@@ -116,14 +139,19 @@ pub fn Pace.note_accepted(edit self, ticks: Int, worst: Reading) {
 
   // The filter may still see a downward trend, but an error this small is no reason to follow it.
   // The length stays as it is, and so does what limited it.
-  if headroom == max_headroom and factor <= 1.0 { return }
+  if headroom == max_headroom and factor <= 1.0 and not @is_doubling { return }
 
-  @aim_for(@wanted * factor.clamp(sharpest_cut, growth), @settings.max_step)
+  if factor < 1.0 and (@wanted * max(factor, sharpest_cut)).to_int_clamped() < @lowest {
+    @is_doubling = true
+  }
+
+  if @is_doubling { factor = doubling }
+  @aim_for(@wanted * factor.clamp(sharpest_cut, growth), @lowest, @settings.max_step)
   @limit = if @longest == @settings.max_step {
     :max_step
   } else if factor > growth {
     growth_limit
-  } else if headroom == max_headroom {
+  } else if headroom == max_headroom or @is_doubling {
     :growth
   } else {
     :component(worst.component)
@@ -161,7 +189,8 @@ pub fn Pace.note_rejected(edit self, ticks: Int, cause: Cause) {
     }
   }
 
-  @aim_for(F64(ticks) * fraction, ticks - 1)
+  @is_doubling = false
+  @aim_for(F64(ticks) * fraction, @settings.min_step, ticks - 1)
 }
 
 // Forgets what the errors have shown, and goes on with a fraction of the step that was planned.
@@ -183,11 +212,7 @@ pub fn Pace.restart(edit self, planned: Int) {
   if @is_fresh { return }
 
   longest = max(min(planned / restart_divisor, @settings.first_step), @settings.min_step)
-  @aim_for(F64(longest), longest)
-  @history = History.new()
-  @brake = no_brake
-  @is_fresh = true
-  @limit = :restart
+  self = Pace.fresh(@settings, longest, :restart)
 }
 
 // The length that would have met the tolerance with the margin that `safety` asks for. It's
@@ -196,13 +221,15 @@ fn Pace.ideal_length(self, ticks: Int, worst: Reading) -> F64 {
   F64(ticks) * @settings.safety * worst.ratio.pow(-1.0 / @settings.error_order)
 }
 
-fn Pace.aim_for(edit self, length: F64, at_most: Int) {
-  proved require @settings.min_step <= at_most <= @settings.max_step
+// Later errors that pass can't cut the length to under `at_least` either.
+fn Pace.aim_for(edit self, length: F64, at_least: Int, at_most: Int) {
+  proved require @settings.min_step <= at_least <= at_most <= @settings.max_step
   proved require not @is_fresh or at_most <= @longest
 
   claim identical(@settings, old @settings)
-  claim @longest <= at_most
+  claim at_least <= @lowest and @longest <= at_most
 
-  @longest = length.to_int_clamped(@settings.min_step, at_most)
-  @wanted = min(max(length, F64(@settings.min_step)), F64(at_most))
+  @longest = length.to_int_clamped(at_least, at_most)
+  @wanted = min(max(length, F64(at_least)), F64(at_most))
+  @lowest = max(@longest.ceil_div(deepest_fall), at_least)
 }

@@ -136,6 +136,13 @@ pub fn pass_steps(edit run: Controller, until: Int, actions: [Action]) {
 
   if run.position() > until { return }
   for action in actions {
+    invariant run.position() <= until
+    invariant if is_smooth {
+      run.lowest() >= old run.lowest() and every tick: Int {
+        if run.is_discontinuity(tick) { tick > until }
+      }
+    }
+
     {
       match action {
         :judge(step, errors, tolerances) => {

@@ -145,7 +145,7 @@ pub fn Controller.add_stop(edit self, tick: Int) fails Misuse {
     @is_discontinuity(other) == (old self).is_discontinuity(other)
   }
 
-  claim @longest() == old @longest()
+  claim @keeps_length(old self)
 
   if tick < @course.position { fail :stop_is_behind(tick) }
   if tick > @course.position { @course.add_stop(tick, :plain) }
@@ -162,7 +162,7 @@ pub fn Controller.add_discontinuity(edit self, tick: Int) fails Misuse {
       == ((old self).is_discontinuity(other) or (other == tick and tick > @position()))
   }
 
-  claim if tick == @position() { @is_cautious() } else { @longest() == old @longest() }
+  claim if tick == @position() { @is_cautious() } else { @keeps_length(old self) }
 
   if tick < @course.position { fail :stop_is_behind(tick) }
   if tick > @course.position { @course.add_stop(tick, :discontinuity) } else { @restart() }
@@ -319,6 +319,10 @@ spec fn names(verdict: Verdict, component: Size) -> Bool {
 // No step that's longer than this is offered or judged.
 pub spec fn Controller.longest(self) -> Int { @pace.longest }
 
+// Short of a rejection or a restart, `longest` never falls under this, which is a tenth of it or
+// more.
+pub spec fn Controller.lowest(self) -> Int { @pace.lowest }
+
 pub spec fn Controller.first_step(self) -> Int { @pace.settings.first_step }
 
 pub spec fn Controller.min_step(self) -> Int { @pace.settings.min_step }
@@ -353,6 +357,10 @@ pub spec fn Controller.has_same_bounds(self, before: Controller) -> Bool {
     and @min_step() == before.min_step()
     and @max_step() == before.max_step()
     and @first_step() == before.first_step()
+}
+
+pub spec fn Controller.keeps_length(self, before: Controller) -> Bool {
+  @longest() == before.longest() and @lowest() == before.lowest()
 }
 
 // The run hasn't moved, and allows no longer a step than it did.
@@ -391,7 +399,11 @@ pub spec fn Controller.follows(self, before: Controller, step: Step, verdict: Ve
     and match verdict {
       :accepted(_) => @position() == step.to
         and @covered() == before.covered() + step.ticks()
-        and (not before.is_discontinuity(step.to) or @is_cautious())
+        and if before.is_discontinuity(step.to) {
+          @is_cautious()
+        } else {
+          @lowest() >= before.lowest()
+        }
       :rejected(_) => @stays_put(before) and @longest() < step.ticks()
       :stuck(_) => @stays_put(before) and step.ticks() <= before.min_step()
     }

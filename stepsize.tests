@@ -56,10 +56,12 @@ test "an accepted step cuts the length to a fifth at most, whatever trend the fi
 }
 
 test "an accepted step cuts the length to a fifth at most, whatever margin is asked for" {
-  var run = Controller(0, far, Settings { ..plain, first_step: 1_000_000, safety: 0.01 })
+  var run = Controller(0, far, Settings { ..plain, first_step: 100_000_000, safety: 0.01 })
 
-  // By the third step, the filter has three headrooms of a tenth, and 0.1 ^ (2 / 5) is 0.3981.
-  expect run.lengths_after([1.0, 1.0, 1.0]) == [200_000, 40_000, 15_924]
+  // The rejections let the length go on falling. By the last step, the filter has three headrooms
+  // of a tenth, and 0.1 ^ (2 / 5) is 0.3981.
+  expect run.lengths_after([1.0, 2.0, 1.0, 2.0, 1.0])
+    == [20_000_000, 2_000_000, 400_000, 40_000, 15_924]
 }
 
 test "a downward trend stops cutting the length once the errors are negligible" {
@@ -415,6 +417,10 @@ test "a headroom that underflows to zero doesn't poison the filter" {
   run.add_stop((1 << 62) + 1)
   lengths = run.lengths_after([1.0, 1.0, 1.0, 1.0])
   expect lengths.all(length => length > 1 << 40)
+
+  // The length is doubling by now, so it takes a rejection to hear from the filter again.
+  expect run.lengths_after([2.0, 1.0]) is [retry, next]
+    and (F64(next) / F64(retry)).is_near(0.3981, 0.01)
 }
 
 test "a relative tolerance goes by the larger value, and rejects an overflow" {
@@ -502,4 +508,71 @@ test "an error that falls with the length settles it, and no step is rejected" {
   }
 
   expect lengths.size == 12_506 and lengths[..5] == [1000, 5000, 25_000, 31_697, 43_775]
+}
+
+// With these, an error at its tolerance asks for a quarter of the length.
+const wide_margin = Settings { ..plain, safety: 0.25 }
+
+test "a cut to a tenth is made, and one to a tick less isn't" {
+  (first_step, error, length) = each((1000, 0.622, 100), (1000, 0.63, 500), (1001, 0.622, 500))
+  var run = Controller(0, far, Settings { ..wide_margin, first_step })
+  expect run.lengths_after([1.0, error]) == [250, length]
+}
+
+test "a cut to min_step is made, and one to a tick less isn't" {
+  (min_step, length) = each((250, 250), (251, 2000))
+  var run = Controller(0, far, Settings { ..wide_margin, min_step })
+  expect run.lengths_after([1.0]) == [length]
+}
+
+test "the tenth is of the most that the length has been, and not of the first" {
+  var run = Controller(0, far, Settings { ..wide_margin, filter: :smooth })
+  expect run.lengths_after([0.0, 1.0, 1.0, 1.0]) == [5000, 1250, 1363, 784]
+
+  // The filter now asks for 0.61 of the length, which is 477.
+  expect run.lengths_after([1.0]) == [1569]
+}
+
+test "the tenth is counted afresh after a rejection or a restart" {
+  var run = Controller(0, far, Settings { ..wide_margin, first_step: 1 << 14 })
+  expect run.lengths_after([1.0]) == [4096]
+  (is_restart, lengths) = each((false, [256, 307]), (true, [102, 204]))
+  if is_restart { run.add_discontinuity(run.position()) } else { _ = run.report(F64.nan()) }
+
+  // The first cut is made and the second isn't. After a breakdown, it only grows by a fifth.
+  expect run.lengths_after([1.0, 1.0]) == lengths
+}
+
+test "once the length is doubling, no error that passes changes that" {
+  var run = Controller(0, far, Settings { ..wide_margin, filter: each(Filter.all) })
+  expect run.lengths_after([1.0, 1.0, 0.0, 0.25, 1.0, 0.0]) == [250, 500, 1000, 2000, 4000, 8000]
+  expect run.step().limit == :growth
+}
+
+test "doubling is held to max_growth" {
+  var run = Controller(0, far, Settings { ..wide_margin, min_step: 1000, max_growth: 1.5 })
+  expect run.lengths_after([1.0, 1.0]) == [1500, 2250] and run.step().limit == :growth
+}
+
+test "doubling waits for the step after a retry" {
+  var run = Controller(0, far, Settings { ..wide_margin, min_step: 500 })
+  _ = run.report(2.0)
+  expect lengths_and_limits(run.steps_with(3, 1.0))
+    == [(500, :component(0)), (500, :component(0)), (1000, :growth)]
+}
+
+test "doubling is held back for eight steps after a breakdown" {
+  var run = Controller(0, far, Settings { ..wide_margin, min_step: 250 })
+  _ = run.report_not_converged(run.step())
+  expect run.lengths_after(List.filled(8, 1.0)) == [300, 360, 432, 518, 622, 746, 895, 1074]
+  expect run.step().limit == :not_converged
+  expect run.lengths_after([1.0]) == [2149] and run.step().limit == :growth
+}
+
+test "a step that a stop cut to half doesn't start the doubling, add to it or end it" {
+  var run = Controller(0, far, Settings { ..wide_margin, min_step: 1000 })
+  run.add_stop(500)
+  expect run.lengths_after([1.0, 0.125, 1.0]) == [1000, 2000, 4000]
+  run.add_stop(run.position() + 2000)
+  expect run.lengths_after([1.0, 0.0]) == [4000, 8000]
 }
