@@ -346,6 +346,36 @@ test "a restart is cautious even where stops were setting the length" {
   expect run.lengths_after([0.0]) == [10]
 }
 
+// A run that's on a discontinuity at tick 1000, with a plain stop that was added at the outset or
+// on getting there.
+fn restarted_before(stop: Int, is_known_ahead: Bool) -> Controller {
+  var run =
+    Controller(0, 2_000_000, Settings { error_order: 2.0, first_step: 1000, max_step: 1000 })
+  run.add_discontinuity(1000)
+  if is_known_ahead { run.add_stop(stop) }
+  _ = run.report(0.0)
+  if not is_known_ahead { run.add_stop(stop) }
+  run
+}
+
+test "a stop one tick after a discontinuity doesn't shorten the restart" {
+  var run = restarted_before(1001, each(false, true))
+  expect lengths_and_limits(run.steps_with(4, 0.0))
+    == [(1, :stop), (100, :restart), (500, :growth), (1000, :max_step)]
+}
+
+test "a restart is evened out like any other step" {
+  var run = restarted_before(1150, each(false, true))
+  expect lengths_and_limits(run.steps_with(4, 0.0))
+    == [(75, :restart), (75, :stop), (500, :growth), (1000, :max_step)]
+}
+
+test "the end doesn't shorten a restart" {
+  var run = Controller(0, 1050, plain)
+  run.add_discontinuity(1000)
+  expect run.lengths_after([1.0]) == [50]
+}
+
 test "several discontinuities at one tick restart the run once" {
   var run = Controller(0, far, plain)
   run.add_discontinuity(0)
