@@ -184,36 +184,59 @@ pub fn steps_after_adding(
   steps
 }
 
-// Takes a step onto a stop twice, once as a plain stop and once as a discontinuity, and returns the
-// step that's offered next in each. The second is at most a tenth of the first, or min_step if
-// that's more, whether the discontinuity was added ahead of time or on getting there.
-pub fn steps_without_and_with_restart(
+// Takes a step twice, once with a discontinuity at its end, and returns the run after each. The
+// restart allows a tenth of what the other run does, within first_step and min_step, whether the
+// discontinuity was added ahead of time or on getting there.
+pub fn runs_without_and_with_restart(
   run: Controller,
   step: Step,
   errors: [F64],
   tolerances: [F64],
   is_known_ahead: Bool,
-) -> (Step, Step)? {
+) -> (Controller, Controller)? {
   claim if succeeds and result is some((usual, cautious)) and not run.is_discontinuity(step.to) {
-    cautious.ticks() <= max(usual.ticks() / 10, run.min_step())
+    cautious.longest() == max(min(usual.longest() / 10, run.first_step()), run.min_step())
   }
 
-  var plain = copy run, abrupt = copy run
+  var plain = copy run
   if plain.judge(step, errors, tolerances) is not :accepted(_) { return none }
-  after_plain = try plain.next_step()
-  if is_known_ahead {
-    abrupt.add_discontinuity(step.to)
-    _ = abrupt.judge(step, errors, tolerances)
+  (plain, try restart_after(run, step, errors, tolerances, is_known_ahead))
+}
 
-    // Stating the bound for this order of calls first keeps the search short.
-    prove run.is_discontinuity(step.to)
-      or abrupt.longest() <= max(after_plain.ticks() / 10, run.min_step())
-  } else {
-    _ = abrupt.judge(step, errors, tolerances)
-    abrupt.add_discontinuity(step.to)
+// Takes a step onto a discontinuity twice, and returns the run after each. One gets a later stop
+// before it restarts, and the other doesn't. They allow the same length, whatever stops they had.
+pub fn restarts_without_and_with_stop(
+  run: Controller,
+  step: Step,
+  errors: [F64],
+  tolerances: [F64],
+  is_known_ahead: Bool,
+  stop: Int,
+) -> (Controller, Controller)? {
+  claim if succeeds and result is some((without, crowded)) and stop > step.to {
+    without.longest() == crowded.longest()
   }
 
-  (after_plain, try abrupt.next_step())
+  var near = copy run
+  near.add_stop(stop)
+  (
+    try restart_after(run, step, errors, tolerances, is_known_ahead),
+    try restart_after(near, step, errors, tolerances, is_known_ahead),
+  )
+}
+
+fn restart_after(
+  run: Controller,
+  step: Step,
+  errors: [F64],
+  tolerances: [F64],
+  is_known_ahead: Bool,
+) -> Controller? {
+  var after = copy run
+  if is_known_ahead { after.add_discontinuity(step.to) }
+  if after.judge(step, errors, tolerances) is not :accepted(_) { return none }
+  if not is_known_ahead { after.add_discontinuity(step.to) }
+  after
 }
 
 // Starts a run, and returns the step that it offers after some calls. If a component limits that

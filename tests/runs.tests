@@ -208,3 +208,29 @@ test "a floor under the errors never makes a run crawl, at min_step or above it"
 
   expect run.position() == run.end()
 }
+
+test "a run goes on the same, whether stops were added before a restart or after it" (
+  first: u8,
+  gaps: List<Offset>,
+  headrooms: List<Headroom>,
+) {
+  settings = Settings { error_order: 2.0, first_step: Int(first) + 1 }
+  var early = Controller(0, 10_000, settings), late = copy early
+  early.add_discontinuity(500)
+  late.add_discontinuity(500)
+  for gap in gaps { early.add_stop(500 + gap) }
+  while early.position() < 500 {
+    step = early.next_step() else panic("the discontinuity comes first")
+    _ = early.judge(step, [0.0], [1.0])
+    _ = late.judge(step, [0.0], [1.0])
+  }
+
+  for gap in gaps { late.add_stop(500 + gap) }
+  for headroom in headrooms {
+    expect early.next_step() == late.next_step()
+    step = early.next_step() else break
+    verdict = early.judge(step, [0.25.powi(headroom)], [1.0])
+    expect late.judge(step, [0.25.powi(headroom)], [1.0]) == verdict
+    if verdict is :stuck(_) { break }
+  }
+}
