@@ -4,7 +4,6 @@
 - **How do several components' errors combine?** The spec doesn't say. A step is over tolerance if any one component is. A root mean square would let one bad component hide among many good ones.
 - **Can a stuck run go on?** The spec doesn't say. Stuck is final, and a caller who wants to go on starts a new controller at that position.
 - **May a step that's already been tried leave a sliver before a stop that was added since?** The spec doesn't say. It's refused as stale, so the approach stays even and the caller loses that trial.
-- **Should a stop that's added just after a restart make it shorter?** The spec doesn't say. It doesn't, so the first step may go all the way to that stop, where it would have gone a tenth of the way had the stop come first. Resizing the restart would make more held steps stale.
 - **Must the step after a discontinuity be shorter than the one before?** The spec only says "cautiously". It's a tenth of the planned step, after growth, so with a `max_growth` of 10 or more and tiny errors it can be as long as the one before. It's never over `first_step`.
 - **What should a limit say once its component is gone?** The spec doesn't say whether components may come and go. The limit keeps the old index for a while, such as eight steps after an error that isn't finite, so it can be past the end of the latest errors. The alternative is to refuse a change in their number.
 
@@ -18,6 +17,7 @@
 7. A discontinuity stays one until the run reaches it, and the step after it is short.
 8. A component that's named is one that I passed in, and a verdict's reading is of the worst one.
 9. Short of a restart, errors that pass never take the allowed length under a tenth of the most that it has been since the start, the last rejection or the last restart.
+10. The length that a restart allows doesn't depend on the stops ahead of it.
 
 ## Other rules
 - An error equal to its tolerance passes, and its sign is ignored. A tolerance may be zero or infinite. A NaN tolerance rejects the step, and a negative one is refused.
@@ -36,7 +36,7 @@
 - A step's limit is `:stop` only if it lands on one and is shorter than the allowed length.
 - A retry or a restart never allows less than `min_step`, and is evened out like any other step.
 - A step that a stop cut to half the allowed length or less doesn't affect later lengths, unless it's rejected.
-- A restart allows a tenth of the step that was planned, or `first_step` if that's less. It does nothing if no step has been accepted since the start or the last restart.
+- A restart does nothing if no step has been accepted since the start or the last restart. Any accepted step counts, so two discontinuities a tick apart each take a tenth.
 - A stop at the run's position is already met, one behind it is refused, and one after the end is never reached.
 - A step can be judged once. It's also refused if a restart calls for a shorter one, or if a stop has since been added inside it, at its end, or less than its own length, less one tick, after it.
 - `first_step` is brought within `min_step` and `max_step`. Any other setting out of range is refused.

@@ -42,7 +42,7 @@ A step has `from`, `to`, `ticks()`, `ends_at_stop` and `limit`, which says what 
 
 If a trial shows an event inside the step, don't judge it. Add a stop or a discontinuity at the event, and ask for the next step again. Do the same if you add a stop at the step's end or less than a step after it, since the step that you hold would then be refused as `:stale_step`. For a stop at its end, the new step covers the same ticks, so you can reuse your trial.
 
-A restart is sized by the stops that it knows of. If you schedule events one at a time, add the next stop before you restart.
+A restart allows a tenth of the length that would have been allowed without it, or `first_step` if that's less, and never less than `min_step`. The stops ahead and the end play no part in that. The step is then evened out like any other.
 
 A call with bad arguments fails with a `Misuse`, and changes nothing.
 
@@ -76,7 +76,7 @@ For any errors, tolerances and order of calls, including a step that you held wh
 - If such a step doesn't land on the next stop, it leaves at least its own length, less one tick, before it. A stop that you add after a step was accepted can be any distance on.
 - A step that's offered is an equal share of the way to the next stop, in as few steps as the allowed length permits. Unless it lands there, it's over half of `min_step`.
 - A discontinuity stays one until it's reached, even if you add a plain stop there. The step after it is no longer than `first_step`, or `min_step` if that's more.
-- When an accepted step lands on a discontinuity, the next one offered is at most a tenth of what a plain stop would have led to, or `min_step` if that's more. This only counts the stops that were added before the restart.
+- When an accepted step lands on a discontinuity, the restart allows exactly a tenth of the length that would have been allowed without it, rounded down, or `first_step` if that's less, and never less than `min_step`. Adding a later stop beforehand doesn't change that length.
 - The component that a rejection blames really has that fault. The one named on acceptance is one of those passed in, its ratio is right, and no other has a greater one. The same goes for a step that's over tolerance, among the components that are over.
 - A step's `limit` only names a component that some call passed in, and is `:stop` exactly when the step lands on one short of the allowed length.
 - `next_step` returns none only at the end. A run only gets stuck when a step of `min_step` or less is rejected, and then stays stuck.
@@ -87,7 +87,7 @@ For any errors, tolerances and order of calls, including a step that you held wh
 The claims are in stepsize.stet, and those about a whole run are in proved.stet. They stop at the controller: your error estimates are taken on trust, and so is the library's sorted map not running out of memory.
 
 ## What's only tested
-- How the allowed length is chosen within those bounds: the filters, the limits on growth and on a single cut, when the length doubles, the size of a retry, how far under its bounds a restart is, and what a restart or a failure to converge forgets. So nothing proves that a run takes a sensible number of steps.
+- How the allowed length is chosen within those bounds: the filters, the limits on growth and on a single cut, when the length doubles, the size of a retry, and what a restart or a failure to converge forgets. So nothing proves that a run takes a sensible number of steps.
 - That a step's `limit` gives the right component or reason, apart from `:stop`.
 - Which component is named in a tie, and that one that isn't finite comes first.
 - Which `Misuse` a refused call gives, what `Stuck` holds, and their messages.

@@ -193,25 +193,23 @@ pub fn Pace.note_rejected(edit self, ticks: Int, cause: Cause) {
   @aim_for(F64(ticks) * fraction, @settings.min_step, ticks - 1)
 }
 
-// Forgets what the errors have shown, and goes on with a fraction of the step that was planned.
+// Forgets what the errors have shown, and goes on with a fraction of the length that was allowed.
 // Nothing more is known than at the start, so the step is no longer than the first one either.
-pub fn Pace.restart(edit self, planned: Int) {
-  proved require planned <= @longest
-
+pub fn Pace.restart(edit self) {
   claim identical(@settings, old @settings)
   claim @longest <= old @longest
   claim @is_fresh
   claim if old @is_fresh {
     identical(self, old self)
   } else {
-    @longest <= max(min(planned / 10, @settings.first_step), @settings.min_step)
+    @longest == max(min(old @longest / 10, @settings.first_step), @settings.min_step)
       and @limit is :restart
   }
 
   // Several events at one tick are one discontinuity.
   if @is_fresh { return }
 
-  longest = max(min(planned / restart_divisor, @settings.first_step), @settings.min_step)
+  longest = max(min(@longest / restart_divisor, @settings.first_step), @settings.min_step)
   self = Pace.fresh(@settings, longest, :restart)
 }
 

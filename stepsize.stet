@@ -152,8 +152,8 @@ pub fn Controller.add_stop(edit self, tick: Int) fails Misuse {
 }
 
 // Adds a stop at which the run restarts: it forgets the errors so far, and goes on with a tenth of
-// the step that it had planned, or first_step if that's less. For a discontinuity that you only
-// find on getting there, pass the run's position.
+// the length that it would have allowed, or first_step if that's less, whatever stops lie ahead.
+// For a discontinuity that you only find on getting there, pass the run's position.
 pub fn Controller.add_discontinuity(edit self, tick: Int) fails Misuse {
   claim fails == (tick < old @position())
   claim if fails { identical(self, old self) } else { @gains_stop(old self, tick) }
@@ -165,17 +165,7 @@ pub fn Controller.add_discontinuity(edit self, tick: Int) fails Misuse {
   claim if tick == @position() { @is_cautious() } else { @keeps_length(old self) }
 
   if tick < @course.position { fail :stop_is_behind(tick) }
-  if tick > @course.position { @course.add_stop(tick, :discontinuity) } else { @restart() }
-}
-
-fn Controller.restart(edit self) {
-  if @course.position < @course.end { @pace.restart(@planned_ticks()) }
-}
-
-fn Controller.planned_ticks(self) -> Int {
-  proved require @course.position < @course.end
-
-  even_step(@course.next_stop() - @course.position, @pace.longest)
+  if tick > @course.position { @course.add_stop(tick, :discontinuity) } else { @pace.restart() }
 }
 
 // Returns the step to try, or none once the run is at its end. A stuck run fails, so that no loop
@@ -200,8 +190,9 @@ pub fn Controller.next_step(self) -> Step? fails Stuck {
   from = @course.position
   if from == @course.end { return none }
 
-  to = from + @planned_ticks()
-  ends_at_stop = to == @course.next_stop()
+  stop = @course.next_stop()
+  to = from + even_step(stop - from, @pace.longest)
+  ends_at_stop = to == stop
   is_cut_short = ends_at_stop and to - from < @pace.longest
   Step { from, to, ends_at_stop, limit: if is_cut_short { :stop } else { @pace.limit } }
 }
@@ -260,7 +251,7 @@ fn Controller.accept(edit self, step: Step, worst: Reading) -> Verdict {
   proved require @allows(step)
 
   @pace.note_accepted(step.ticks(), worst)
-  if @course.advance(step.to) == :discontinuity { @restart() }
+  if @course.advance(step.to) == :discontinuity { @pace.restart() }
   :accepted(worst)
 }
 
@@ -301,10 +292,8 @@ pub spec fn Controller.is_stop(self, tick: Int) -> Bool { @course.is_stop(tick) 
 // Whether a discontinuity has been added at this tick, and the run hasn't got to it yet.
 pub spec fn Controller.is_discontinuity(self, tick: Int) -> Bool { @course.is_discontinuity(tick) }
 
-// Unless it has ended, the run allows no longer a step than it did at its start.
-pub spec fn Controller.is_cautious(self) -> Bool {
-  @position() == @end() or @longest() <= max(@first_step(), @min_step())
-}
+// The run allows no longer a step than it did at its start.
+pub spec fn Controller.is_cautious(self) -> Bool { @longest() <= max(@first_step(), @min_step()) }
 
 // Whether a step's limit could name this component before another verdict has.
 pub spec fn Controller.suspects(self, component: Size) -> Bool { @pace.suspects(component) }

@@ -339,11 +339,11 @@ test "a restart is no longer than first_step, and no shorter than min_step" {
   expect run.step().ticks() == length
 }
 
-test "a restart is cautious even where stops were setting the length" {
+test "a restart is a tenth of the allowed length, even where stops were setting the step" {
   var run = Controller(0, far, plain)
   run.add_discontinuity(100)
   run.add_stop(200)
-  expect run.lengths_after([0.0]) == [10]
+  expect run.lengths_after([0.0]) == [100] and run.step().limit == :restart
 }
 
 // A run that's on a discontinuity at tick 1000, with a plain stop that was added at the outset or
