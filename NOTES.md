@@ -1,11 +1,7 @@
 # Notes
 
 ## Open questions
-- **How do several components' errors combine?** The spec doesn't say. A step is over tolerance if any one component is. A root mean square would let one bad component hide among many good ones.
-- **Can a stuck run go on?** The spec doesn't say. Stuck is final, and a caller who wants to go on starts a new controller at that position.
-- **May a step that's already been tried leave a sliver before a stop that was added since?** The spec doesn't say. It's refused as stale, so the approach stays even and the caller loses that trial.
-- **Must the step after a discontinuity be shorter than the one before?** The spec only says "cautiously". It's a tenth of the planned step, after growth, so with a `max_growth` of 10 or more and tiny errors it can be as long as the one before. It's never over `first_step`.
-- **What should a limit say once its component is gone?** The spec doesn't say whether components may come and go. The limit keeps the old index for a while, such as eight steps after an error that isn't finite, so it can be past the end of the latest errors. The alternative is to refuse a change in their number.
+None.
 
 ## Rules that must always hold
 1. A step that's over tolerance, has an error that isn't a number, or didn't converge is never accepted.
@@ -20,9 +16,14 @@
 10. The length that a restart allows doesn't depend on the stops ahead of it.
 
 ## Other rules
+- The worst component decides, so a step is over tolerance if any one component is.
+- Stuck is final. A caller who wants to go on starts a new controller at that position.
+- A held step that would leave a sliver before a stop that was added since is refused as stale, and the caller loses that trial.
+- The step after a discontinuity needn't be shorter than the one before. `first_step` is the caller's cap on it.
+- A limit's index is into the errors that caused it, which needn't be the latest, so it may outlive its component. README.md warns of that.
 - An error equal to its tolerance passes, and its sign is ignored. A tolerance may be zero or infinite. A NaN tolerance rejects the step, and a negative one is refused.
 - For a component that's zero before and after a step, `tolerance` gives the absolute tolerance, even if the relative one is infinite.
-- A step with no components is refused, and the number of components may change between steps. A limit's index is into the errors that caused it, which needn't be the latest.
+- A step with no components is refused, and the number of components may change between steps.
 - If components tie for worst, the first is named. One that isn't finite is named ahead of any that's over tolerance.
 - The distance to the next stop is divided into as few equal steps as the allowed length permits, however far off it is.
 - A step over tolerance is retried at a tenth to nine tenths of its length, and the allowed length doesn't grow when the retry is accepted.
