@@ -1,7 +1,7 @@
 # Notes
 
 ## Open questions
-None.
+- **Should a short length that never changes be doubled too?** Only a cut starts the doubling. A floor that asks for less than one tick more, such as 0.3 of the tolerance at order 5 and a length of 10, keeps the run at that length, though longer steps would pass. It's left so, since it looks just like a run that has found its right length.
 
 ## Rules that must always hold
 1. A step that's over tolerance, has an error that isn't a number, or didn't converge is never accepted.

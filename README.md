@@ -64,7 +64,7 @@ Some estimates never fall below a floor, such as one that counts in a solver's r
 
 So an accepted step never cuts the allowed length to under a tenth of the most that it has been since the start, the last rejection or the last restart, or to under `min_step`. One that would doubles it instead, and so does each accepted step after it, until a step is rejected or the run restarts. Then the errors choose the length again. `max_step`, `max_growth` and the holds on growth after a rejection still bound the doubling. Such a run isn't called stuck.
 
-The rule has its limits. A problem that really gets harder may pay one more rejection for each tenfold fall in length. If your errors have a floor, you do better to raise `safety` or the tolerance, until the floor is well under `safety` to the power `error_order`, times the tolerance.
+The rule has its limits. A problem that really gets harder may pay one more rejection for each tenfold fall in length. A floor that asks for about the same length again starts no doubling, so it can keep a short step short. If your errors have a floor, you do better to raise `safety` or the tolerance, until the floor is well under `safety` to the power `error_order`, times the tolerance.
 
 ## What's proved
 For any errors, tolerances and order of calls, including a step that you held while adding stops:
