@@ -1,0 +1,74 @@
+// Narrows a trial that crossed down to the tick of its event. All the trials start at the same
+// position, so each is known by its length.
+
+import ./crossing { Signal }
+
+// A trial that was set aside.
+pub data Trial { ticks: Int, signals: List<Signal> }
+
+pub type Search {
+  // The longest trial that didn't cross. Until there is one, it's a trial of no ticks.
+  pub readonly clear: Trial,
+  pub readonly crossed: Trial,  // The shortest that did.
+  pub readonly next: Int,       // The length to try now.
+  pub readonly trials_left: Int,
+}
+  claim 0 <= @clear.ticks < @next <= @crossed.ticks
+  claim (@next == @crossed.ticks) == (@crossed.ticks == @clear.ticks + 1)
+  claim @clear.signals.size == @crossed.signals.size
+  // However the next trial turns out, enough are left to finish by halving.
+  claim @trials_left >= 1
+  claim if @next < @crossed.ticks {
+    @trials_left > trials_by_halving(@next - @clear.ticks)
+      and @trials_left > trials_by_halving(@crossed.ticks - @next)
+  }
+
+// The most trials that it takes to halve a gap down to one tick, and then offer the right trial.
+fn trials_by_halving(gap: Int) -> Int {
+  proved require gap >= 1
+
+  (gap - 1).bit_width() + 1
+}
+
+// Starts from a trial that crossed.
+pub fn Search.new(take first: Trial) -> Search {
+  proved require first.ticks >= 1
+
+  claim result.clear.ticks == 0 and identical(result.crossed, old first)
+  claim 1 + result.trials_left == 2 * (old first.ticks).bit_width() + 4
+
+  at_start = first.signals.map(signal => Signal { ..signal, after: signal.before })
+  trials_left = 2 * first.ticks.bit_width() + 3
+  Search.between(Trial { ticks: 0, signals: at_start }, first, trials_left)
+}
+
+// Whether the next trial ends the search, if it passes.
+pub fn Search.is_settled_by(self, crosses: Bool) -> Bool {
+  @next == if crosses { @clear.ticks + 1 } else { @crossed.ticks }
+}
+
+// Returns the search after its next trial is set aside.
+pub fn Search.narrowed(self, signals: [Signal], crosses: Bool) -> Search {
+  proved require signals.size == @crossed.signals.size, not @is_settled_by(crosses)
+
+  claim result.clear.ticks == if crosses { @clear.ticks } else { @next }
+  claim result.crossed.ticks == if crosses { @next } else { @crossed.ticks }
+  claim result.crossed.signals.size == signals.size
+  claim result.trials_left == @trials_left - 1
+
+  trial = Trial { ticks: @next, signals }
+  if crosses {
+    Search.between(@clear, trial, @trials_left - 1)
+  } else {
+    Search.between(trial, @crossed, @trials_left - 1)
+  }
+}
+
+fn Search.between(take clear: Trial, take crossed: Trial, trials_left: Int) -> Search {
+  proved require 0 <= clear.ticks < crossed.ticks, clear.signals.size == crossed.signals.size
+  proved require trials_left >= trials_by_halving(crossed.ticks - clear.ticks)
+
+  gap = crossed.ticks - clear.ticks
+  next = clear.ticks + if gap == 1 { 1 } else { gap / 2 }
+  Search { clear, crossed, next, trials_left }
+}
