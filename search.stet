@@ -2,9 +2,10 @@
 // position, so each is known by its length.
 
 import ./crossing { Signal }
+import ./root
 
 // A trial that was set aside.
-pub data Trial { ticks: Int, signals: List<Signal> }
+pub data Trial { ticks: Int, signals: List<Signal> } where ticks >= 0
 
 pub type Search {
   // The longest trial that didn't cross. Until there is one, it's a trial of no ticks.
@@ -13,7 +14,7 @@ pub type Search {
   pub readonly next: Int,       // The length to try now.
   pub readonly trials_left: Int,
 }
-  claim 0 <= @clear.ticks < @next <= @crossed.ticks
+  claim @clear.ticks < @next <= @crossed.ticks
   claim (@next == @crossed.ticks) == (@crossed.ticks == @clear.ticks + 1)
   claim @clear.signals.size == @crossed.signals.size
   // However the next trial turns out, enough are left to finish by halving.
@@ -39,7 +40,7 @@ pub fn Search.new(take first: Trial) -> Search {
 
   at_start = first.signals.map(signal => Signal { ..signal, after: signal.before })
   trials_left = 2 * first.ticks.bit_width() + 3
-  Search.between(Trial { ticks: 0, signals: at_start }, first, trials_left)
+  Search.between(Trial { ticks: 0, signals: at_start }, first, none, trials_left)
 }
 
 // Whether the next trial ends the search, if it passes.
@@ -58,17 +59,75 @@ pub fn Search.narrowed(self, signals: [Signal], crosses: Bool) -> Search {
 
   trial = Trial { ticks: @next, signals }
   if crosses {
-    Search.between(@clear, trial, @trials_left - 1)
+    Search.between(@clear, trial, @crossed, @trials_left - 1)
   } else {
-    Search.between(trial, @crossed, @trials_left - 1)
+    Search.between(trial, @crossed, @clear, @trials_left - 1)
   }
 }
 
-fn Search.between(take clear: Trial, take crossed: Trial, trials_left: Int) -> Search {
-  proved require 0 <= clear.ticks < crossed.ticks, clear.signals.size == crossed.signals.size
+// `dropped` is the trial whose place one of the other two has just taken.
+fn Search.between(
+  take clear: Trial,
+  take crossed: Trial,
+  dropped: Trial?,
+  trials_left: Int,
+) -> Search {
+  proved require clear.ticks < crossed.ticks, clear.signals.size == crossed.signals.size
+  proved require dropped is not some(third) or third.signals.size == crossed.signals.size
   proved require trials_left >= trials_by_halving(crossed.ticks - clear.ticks)
 
+  // A guess may gain just one tick, so it's only made while there's a trial to spare.
   gap = crossed.ticks - clear.ticks
-  next = clear.ticks + if gap == 1 { 1 } else { gap / 2 }
+  further = if gap == 1 {
+    1
+  } else if trials_left > trials_by_halving(gap) {
+    guess(clear, crossed, dropped)
+  } else {
+    gap / 2
+  }
+
+  next = clear.ticks + further
   Search { clear, crossed, next, trials_left }
+}
+
+// How many ticks after `clear` the last one before the earliest event seems to be. If that's right,
+// the trial after it is accepted without being offered twice.
+fn guess(clear: Trial, crossed: Trial, dropped: Trial?) -> Int {
+  proved require crossed.ticks - clear.ticks >= 2, clear.signals.size == crossed.signals.size
+  proved require dropped is not some(third) or third.signals.size == crossed.signals.size
+
+  claim 1 <= result < crossed.ticks - clear.ticks
+
+  // Guesses are measured from the newest trial, so that floats can tell the ticks near it apart.
+  is_from_clear = dropped is not some(outer) or outer.ticks < clear.ticks
+  near = if is_from_clear { clear } else { crossed }
+  far = if is_from_clear { crossed } else { clear }
+  gap = crossed.ticks - clear.ticks
+  var earliest = gap
+  for i, signal in crossed.signals {
+    if signal.direction() is none { continue }
+    fraction = if dropped is some(behind) {
+      distance = F64((near.ticks - behind.ticks).abs()) / F64(gap)
+      root.from_three(
+        near.signals[i].after,
+        far.signals[i].after,
+        behind.signals[i].after,
+        distance,
+      )
+    } else {
+      root.from_two(near.signals[i].after, far.signals[i].after)
+    }
+
+    // The tick before the event has to be one that hasn't been tried.
+    ticks = fraction * F64(gap)
+    event = if is_from_clear {
+      ticks.ceil().to_int_clamped(2, gap)
+    } else {
+      gap - ticks.to_int_clamped(0, gap - 2)
+    }
+
+    earliest = min(earliest, event)
+  }
+
+  earliest - 1
 }
