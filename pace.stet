@@ -44,7 +44,8 @@ pub type Limit =
   | restart
   | growth  // The length is on its way up. The errors allow much more, or had cut it too far.
   | max_step
-  | stop  // A stop, or the end, is nearer than a full step.
+  | stop   // A stop, or the end, is nearer than a full step.
+  | event  // The step is a trial in the search for an event.
 
 // Holds growth back for a number of accepted steps after a rejection.
 type Brake { steps: Size, growth: F64, reason: Limit }
@@ -70,8 +71,8 @@ pub type Pace {
   claim @longest <= 10 * @lowest
   // This is why a restart can leave a fresh run alone.
   claim if @is_fresh { @longest <= max(@settings.first_step, @settings.min_step) }
-  // Only the controller knows of stops.
-  claim @limit is not :stop and @brake.reason is not :stop
+  // Only the controller knows of stops and events.
+  claim @limit is not :stop | :event and @brake.reason is not :stop | :event
 
 // Whether this component is named as the limit, or could be later because of the brake.
 pub spec fn Pace.suspects(self, component: Size) -> Bool {
@@ -93,7 +94,7 @@ pub fn Pace.new(settings: Settings) -> Pace {
 // A pace that has learned nothing from any step.
 fn Pace.fresh(settings: Settings, longest: Int, limit: Limit) -> Pace {
   proved require 1 <= settings.min_step <= longest <= settings.max_step
-  proved require longest <= max(settings.first_step, settings.min_step), limit is not :stop
+  proved require longest <= max(settings.first_step, settings.min_step), limit is not :stop | :event
 
   Pace {
     settings,

@@ -59,8 +59,8 @@ fn act(edit run: Controller, action: Action) -> Step? {
 }
 
 // Whatever the caller does, the accepted steps add up to the distance covered, and every stop that
-// the run has got to is where one of them ended. None leaves a sliver before a stop, and a stuck
-// run stays stuck.
+// the run has got to is where one of them ended. None leaves a sliver before a stop, unless it
+// ends a search, and a stuck run stays stuck.
 pub fn accepted_steps(edit run: Controller, actions: [Action]) -> List<Step> {
   claim result.sum(step => step.to - step.from) == run.position() - old run.position()
   claim run.covered() - old run.covered() == run.position() - old run.position()
@@ -73,7 +73,9 @@ pub fn accepted_steps(edit run: Controller, actions: [Action]) -> List<Step> {
   claim every tick: Int {
     if (old run).is_stop(tick) {
       every step in result {
-        if step.to < tick and not step.ends_at_stop { tick - step.to >= step.ticks() - 1 }
+        if step.to < tick and not step.ends_at_stop and step.limit is not :event {
+          tick - step.to >= step.ticks() - 1
+        }
       }
     }
   }

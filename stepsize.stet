@@ -3,16 +3,18 @@
 //
 // Ask `next_step` what to try, try it without changing your state, and pass its errors to `judge`.
 // Keep the trial's result only if the verdict is `:accepted`. Positions and lengths are whole
-// ticks, and you choose what a tick stands for.
+// ticks, and you choose what a tick stands for. To have events found, use `judge_with_signals`.
 
 pub module
 
 must only panic explicitly
 
 import ./accuracy
-import ./course { Course, even_step }
+import ./course { Course, StopKind, even_step }
+import ./crossing
 import ./filter
 import ./pace { Pace }
+import ./search { Search, Trial }
 import ./settings as options
 
 pub type Settings = options.Settings
@@ -21,6 +23,10 @@ pub type Filter = filter.Filter
 pub type Reading = accuracy.Reading
 pub type Cause = accuracy.Cause
 pub type Limit = pace.Limit
+pub type Signal = crossing.Signal
+pub type Watch = crossing.Watch
+pub type Event = crossing.Event
+pub type Direction = crossing.Direction
 
 // A step to try. Only a controller makes one.
 pub type Step {
@@ -37,6 +43,13 @@ pub type Verdict =
   | accepted(Reading)  // The run has moved on. This component came nearest to its tolerance.
   | rejected(Cause)    // The run is where it was, and the next step is shorter.
   | stuck(Cause)       // The step was rejected, and min_step allows no shorter one.
+
+// A verdict on a step that was judged with signals.
+pub type SignalVerdict =
+  | accepted(Reading, List<Event>)  // These signals crossed at the step's last tick, if any did.
+  | set_aside  // The run is where it was, and is searching for an event. Nothing was rejected.
+  | rejected(Cause)
+  | stuck(Cause)
 
 // The step that couldn't be made any shorter, and why it was rejected.
 pub data Stuck { position: Int, ticks: Int, cause: Cause }
@@ -62,6 +75,8 @@ pub type Misuse =
   | no_components
   | sizes_differ
   | negative_tolerance(Size)
+  | signal_not_finite(Size)
+  | search_needs_signals(Size)  // It needs this many.
 
 Misuse is Shown {
   fn text(self) -> Text {
@@ -73,6 +88,9 @@ Misuse is Shown {
       :no_components => "a step needs at least one error to be judged by"
       :sizes_differ => "there has to be one tolerance for each error"
       :negative_tolerance(component) => "the tolerance of component {component} is negative"
+      :signal_not_finite(signal) => "signal {signal} isn't finite"
+      :search_needs_signals(count) =>
+        "a trial of this search has to be judged with {count.with_noun("signal", "signals")}"
     }
   }
 }
@@ -94,7 +112,12 @@ pub fn tolerance(absolute: F64, relative: F64, before: F64, after: F64) -> F64 {
 }
 
 // One run, from its start to its end. To be able to go back, keep a copy.
-pub type Controller { course: Course, pace: Pace, stuck: Stuck? }
+pub type Controller { course: Course, pace: Pace, stuck: Stuck?, search: Search? }
+  // A search stays within a step that the run could take.
+  claim if @search is some(search) {
+    @stuck is none
+      and search.crossed.ticks <= min(@pace.longest, @course.next_stop() - @course.position)
+  }
 
 pub fn Controller.new(start: Int, end: Int, settings: Settings) -> Controller fails Misuse {
   claim if succeeds {
@@ -123,7 +146,7 @@ pub fn Controller.new(start: Int, end: Int, settings: Settings) -> Controller fa
 
   if end < start or end.checked_sub(start) is none { fail :bad_span }
   if options.first_bad(settings) is some(setting) { fail :bad_setting(setting) }
-  Controller { course: Course.new(start, end), pace: Pace.new(settings), stuck: none }
+  Controller { course: Course.new(start, end), pace: Pace.new(settings), stuck: none, search: none }
 }
 
 // Where the last accepted step ended.
@@ -148,7 +171,7 @@ pub fn Controller.add_stop(edit self, tick: Int) fails Misuse {
   claim @keeps_length(old self)
 
   if tick < @course.position { fail :stop_is_behind(tick) }
-  if tick > @course.position { @course.add_stop(tick, :plain) }
+  if tick > @course.position { @add_ahead(tick, :plain) }
 }
 
 // Adds a stop at which the run restarts: it forgets the errors so far, and goes on with a tenth of
@@ -165,7 +188,19 @@ pub fn Controller.add_discontinuity(edit self, tick: Int) fails Misuse {
   claim if tick == @position() { @is_cautious() } else { @keeps_length(old self) }
 
   if tick < @course.position { fail :stop_is_behind(tick) }
-  if tick > @course.position { @course.add_stop(tick, :discontinuity) } else { @pace.restart() }
+  if tick > @course.position {
+    @add_ahead(tick, :discontinuity)
+  } else {
+    if not @pace.is_fresh { @search = none }  // A restart does nothing to a fresh run.
+    @pace.restart()
+  }
+}
+
+fn Controller.add_ahead(edit self, tick: Int, kind: StopKind) {
+  proved require tick > @course.position
+
+  if @search is some(search) and tick < @course.position + search.crossed.ticks { @search = none }
+  @course.add_stop(tick, kind)
 }
 
 // Returns the step to try, or none once the run is at its end. A stuck run fails, so that no loop
@@ -173,13 +208,14 @@ pub fn Controller.add_discontinuity(edit self, tick: Int) fails Misuse {
 pub fn Controller.next_step(self) -> Step? fails Stuck {
   claim fails == @is_stuck()
   claim if succeeds { (result is none) == (@position() == @end()) }
-  claim if succeeds and result is some(step) { @fits(step) and @is_even(step) }
-  claim if succeeds and result is some(step) and not step.ends_at_stop {
+  claim if succeeds and result is some(step) { @fits(step) and (@is_searching() or @is_even(step)) }
+  claim if succeeds and result is some(step) and not step.ends_at_stop and not @is_searching() {
     2 * step.ticks() > @min_step()
   }
 
   claim if succeeds and result is some(step) {
-    (step.limit is :stop) == (step.ends_at_stop and step.ticks() < @longest())
+    (step.limit is :stop)
+      == (step.ends_at_stop and step.ticks() < @longest() and not @is_searching())
   }
 
   claim if succeeds and result is some(step) and step.limit is :component(component) {
@@ -191,6 +227,15 @@ pub fn Controller.next_step(self) -> Step? fails Stuck {
   if from == @course.end { return none }
 
   stop = @course.next_stop()
+  if @search is some(search) {
+    return Step {
+      from,
+      to: from + search.next,
+      ends_at_stop: from + search.next == stop,
+      limit: :event,
+    }
+  }
+
   to = from + even_step(stop - from, @pace.longest)
   ends_at_stop = to == stop
   is_cut_short = ends_at_stop and to - from < @pace.longest
@@ -198,13 +243,11 @@ pub fn Controller.next_step(self) -> Step? fails Stuck {
 }
 
 // Accepts a step if every component's error is finite and, ignoring its sign, within its tolerance.
+// It's refused during a search for an event.
 pub fn Controller.judge(edit self, step: Step, errors: [F64], tolerances: [F64]) -> Verdict
     fails Misuse {
   claim succeeds
-    == ((old self).fits(step)
-      and errors.size == tolerances.size
-      and errors.size > 0
-      and not tolerances.any(allowed => allowed < 0.0))
+    == ((old self).fits(step) and not (old self).is_searching() and can_assess(errors, tolerances))
   claim if fails { identical(self, old self) }
   claim if succeeds {
     (result is :accepted(_)) == accuracy.is_within(errors, tolerances)
@@ -224,15 +267,43 @@ pub fn Controller.judge(edit self, step: Step, errors: [F64], tolerances: [F64])
   claim if succeeds { @follows(old self, step, result) }
 
   if not @allows(step) { fail :stale_step }
-  if errors.size != tolerances.size { fail :sizes_differ }
-  if errors.is_empty() { fail :no_components }
-  if tolerances.find_where(allowed => allowed < 0.0) is some(component) {
-    fail :negative_tolerance(component)
-  }
+  if @search is some(search) { fail :search_needs_signals(search.crossed.signals.size) }
 
-  match accuracy.assess(errors, tolerances) {
+  match assess(errors, tolerances) {
     :passed(worst) => @accept(step, worst)
     :failed(cause) => @reject(step, cause)
+  }
+}
+
+// Judges a step's errors as `judge` does. If they pass and a signal crosses, the step is set aside,
+// and `next_step` offers trials from the same position until one ends on the tick of the event.
+// Judge those with the same signals.
+pub fn Controller.judge_with_signals(
+  edit self,
+  step: Step,
+  errors: [F64],
+  tolerances: [F64],
+  signals: [Signal],
+) -> SignalVerdict fails Misuse {
+  if not @allows(step) { fail :stale_step }
+  if @search is some(search) and signals.size != search.crossed.signals.size {
+    fail :search_needs_signals(search.crossed.signals.size)
+  }
+
+  match assess(errors, tolerances) {
+    :passed(worst) => {
+      if signals.find_where(signal => not (signal.before.is_finite() and signal.after.is_finite()))
+          is some(signal) {
+        fail :signal_not_finite(signal)
+      }
+
+      @accept_or_set_aside(step, worst, signals)
+    }
+    :failed(cause) => if @reject(step, cause) is :stuck(_) {
+      :stuck(cause)
+    } else {
+      :rejected(cause)
+    }
   }
 }
 
@@ -247,9 +318,46 @@ pub fn Controller.report_not_converged(edit self, step: Step) -> Verdict fails M
   @reject(step, :not_converged)
 }
 
+fn assess(errors: [F64], tolerances: [F64]) -> accuracy.Assessment fails Misuse {
+  if errors.size != tolerances.size { fail :sizes_differ }
+  if errors.is_empty() { fail :no_components }
+  if tolerances.find_where(allowed => allowed < 0.0) is some(component) {
+    fail :negative_tolerance(component)
+  }
+
+  accuracy.assess(errors, tolerances)
+}
+
+fn Controller.accept_or_set_aside(
+  edit self,
+  step: Step,
+  worst: Reading,
+  signals: [Signal],
+) -> SignalVerdict {
+  proved require @allows(step)
+  proved require @search is not some(search) or signals.size == search.crossed.signals.size
+
+  events = crossing.events_in(signals)
+  crosses = not events.is_empty()
+  if @search is some(search) {
+    if not search.is_settled_by(crosses) {
+      @search = search.narrowed(signals, crosses)
+      return :set_aside
+    }
+  } else if crosses and step.ticks() > 1 {
+    @search = Search(Trial { ticks: step.ticks(), signals })
+    return :set_aside
+  }
+
+  _ = @accept(step, worst)
+  if events.any(event => signals[event.signal].restarts) { @pace.restart() }
+  :accepted(worst, events)
+}
+
 fn Controller.accept(edit self, step: Step, worst: Reading) -> Verdict {
   proved require @allows(step)
 
+  @search = none
   @pace.note_accepted(step.ticks(), worst)
   if @course.advance(step.to) == :discontinuity { @pace.restart() }
   :accepted(worst)
@@ -258,6 +366,7 @@ fn Controller.accept(edit self, step: Step, worst: Reading) -> Verdict {
 fn Controller.reject(edit self, step: Step, cause: Cause) -> Verdict {
   proved require @allows(step)
 
+  @search = none
   if step.ticks() <= @pace.settings.min_step {
     @stuck = Stuck { position: step.from, ticks: step.ticks(), cause }
     return :stuck(cause)
@@ -269,7 +378,8 @@ fn Controller.reject(edit self, step: Step, cause: Cause) -> Verdict {
 
 // A step goes stale once it's judged, or if a restart calls for a shorter one. It also does if a
 // stop is added inside it, at its end, or so soon after it that a sliver would be left. A stop
-// that's further off would only have evened it out differently, so that doesn't count.
+// that's further off would only have evened it out differently, so that doesn't count. A search
+// only allows the trial that it's offering, however near to a stop that ends.
 fn Controller.allows(self, step: Step) -> Bool {
   claim result == @fits(step)
 
@@ -277,14 +387,22 @@ fn Controller.allows(self, step: Step) -> Bool {
   @stuck is none
     and step.from == @course.position
     and step.ticks() <= @pace.longest
+    and (step.limit is :event) == (@search is not none)
+    and (@search is not some(search) or step.ticks() == search.next)
     and if step.ends_at_stop {
       step.to == stop
     } else {
-      step.to < stop and stop - step.to >= step.ticks() - 1
+      step.to < stop and (step.limit is :event or stop - step.to >= step.ticks() - 1)
     }
 }
 
 // The claims above are written in these terms.
+
+spec fn can_assess(errors: [F64], tolerances: [F64]) -> Bool {
+  errors.size == tolerances.size
+    and errors.size > 0
+    and not tolerances.any(allowed => allowed < 0.0)
+}
 
 // Whether the run still has to land on this tick. The end counts.
 pub spec fn Controller.is_stop(self, tick: Int) -> Bool { @course.is_stop(tick) }
@@ -318,17 +436,23 @@ pub spec fn Controller.min_step(self) -> Int { @pace.settings.min_step }
 
 pub spec fn Controller.max_step(self) -> Int { @pace.settings.max_step }
 
+pub spec fn Controller.is_searching(self) -> Bool { @search is not none }
+
 // Whether the run could take this step now, however long ago it was offered. It jumps no stop, says
-// truly whether it ends at one, and if it doesn't, leaves no sliver before any.
+// truly whether it ends at one, and if it doesn't, leaves no sliver before any. During a search
+// it's the trial on offer, which may leave one.
 pub spec fn Controller.fits(self, step: Step) -> Bool {
   not @is_stuck()
     and step.from == @position()
     and step.to <= @end()
     and step.ticks() <= min(@longest(), @max_step())
     and step.ends_at_stop == @is_stop(step.to)
+    and (step.limit is :event) == @is_searching()
+    and (@search is not some(search) or step.ticks() == search.next)
     and every tick: Int {
       if @is_stop(tick) {
-        step.to <= tick and (step.ends_at_stop or tick - step.to >= step.ticks() - 1)
+        step.to <= tick
+          and (step.ends_at_stop or @is_searching() or tick - step.to >= step.ticks() - 1)
       }
     }
 }

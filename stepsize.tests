@@ -241,6 +241,8 @@ test "a refusal says what was wrong" {
     (Misuse.no_components, "a step needs at least one error to be judged by"),
     (Misuse.sizes_differ, "there has to be one tolerance for each error"),
     (Misuse.negative_tolerance(2), "the tolerance of component 2 is negative"),
+    (Misuse.signal_not_finite(2), "signal 2 isn't finite"),
+    (Misuse.search_needs_signals(1), "a trial of this search has to be judged with 1 signal"),
   )
   expect "{misuse}" == message
 }

@@ -38,6 +38,7 @@ fn describe(limit: Limit) -> Text {
     :growth => "the limit on growth"
     :max_step => "the longest step"
     :stop => "a stop"
+    :event => "an event"
   }
 }
 

@@ -1,0 +1,283 @@
+// Finding events, through the public interface only.
+
+import stepsize { Controller, Event, Limit, Settings, Signal, SignalVerdict, Step, Stuck }
+
+const usual = Settings { error_order: 2.0, first_step: 1000, max_step: 1000 }
+
+fn offer(run: Controller) -> Step { run.next_step() else panic("the run has ended") }
+
+fn rose(signal: Size) -> Event { Event { signal, direction: :rising } }
+
+fn fell(signal: Size) -> Event { Event { signal, direction: :falling } }
+
+fn signal(step: Step, value_at: fn(Int) -> F64) -> Signal {
+  Signal { before: value_at(step.from), after: value_at(step.to) }
+}
+
+// The signal t - root.
+fn line(step: Step, root: F64) -> Signal { signal(step, tick => F64(tick) - root) }
+
+// Judges a step that has no error by the signal t - root.
+fn pass(edit run: Controller, step: Step, root: F64 = 2500.5) -> SignalVerdict {
+  run.judge_with_signals(step, [0.0], [1.0], [line(step, root)])
+}
+
+// An accepted step, and the trials that were set aside just before it.
+data Taken { step: Step, events: List<Event>, set_aside: List<Step> }
+
+// Takes a run to its end with no errors.
+fn finish(take run: Controller, signals_in: fn(Step) -> List<Signal>) -> List<Taken> {
+  var taken = List<Taken>(), set_aside = List<Step>()
+  while run.next_step() is some(step) {
+    match run.judge_with_signals(step, [0.0], [1.0], signals_in(step)) {
+      :accepted(_, events) =>
+        taken.push(Taken { step, events, set_aside: replace(edit set_aside, []) })
+      :set_aside => set_aside.push(step)
+      :rejected(_) | :stuck(_) => panic("there was no error")
+    }
+  }
+
+  taken
+}
+
+fn events_by_tick(taken: [Taken]) -> List<(Int, List<Event>)> {
+  taken.filter(one => not one.events.is_empty()).map(one => (one.step.to, one.events))
+}
+
+fn lengths_and_limits(taken: [Taken]) -> List<(Int, Limit)> {
+  taken.map(one => (one.step.ticks(), one.step.limit))
+}
+
+test "an event is found to the tick, and the run goes on as from a stop" {
+  taken = finish(Controller(0, 10_000, usual), step => [line(step, 2500.5)])
+  expect taken[..3].map(one => one.step.to) == [1000, 2000, 2501]
+  expect taken[2].set_aside[0].to == 3000 and taken[2].set_aside.size + 1 <= 6
+  expect not taken[2].step.ends_at_stop
+  expect lengths_and_limits(taken[2..4]) == [(501, :event), (938, :max_step)]
+  expect events_by_tick(taken) == [(2501, [rose(0)])]
+}
+
+test "an event restarts the run if its signal says so" {
+  taken =
+    finish(Controller(0, 10_000, usual), step => [Signal { ..line(step, 2500.5), restarts: true }])
+  expect lengths_and_limits(taken[2..5]) == [(501, :event), (100, :restart), (494, :growth)]
+  expect taken[5].step.ticks() == 987
+}
+
+test "a signal that didn't cross doesn't restart the run at another's event" {
+  taken = finish(Controller(0, 10_000, usual), step => [
+    Signal { ..line(step, 2501.5), restarts: true },
+    line(step, 2500.5),
+  ])
+  expect taken[3].set_aside[0].ticks() == 938 and taken[4].step.limit == :restart
+}
+
+test "a signal that lands on zero has one event" {
+  taken = finish(Controller(0, 10_000, usual), step => [line(step, 2500.0)])
+  expect events_by_tick(taken) == [(2500, [rose(0)])]
+}
+
+test "nothing is set aside for a signal that goes the other way or starts at zero, or for none" {
+  kind = each(0..3)
+  taken = finish(Controller(0, 10_000, usual), step => match kind {
+    0 => [Signal { ..line(step, 2500.0), watch: :falling }]
+    1 => [line(step, 0.0)]
+    else => []
+  })
+
+  expect taken.size == 10 and events_by_tick(taken).is_empty()
+  expect taken.all(one => one.step.ticks() == 1000 and one.set_aside.is_empty())
+}
+
+test "events at one tick are listed together, and a later one is found next" {
+  taken = finish(Controller(0, 10_000, usual), step => [
+    line(step, 2700.5),
+    signal(step, tick => 2300.5 - F64(tick)),
+    line(step, 2301.0),
+  ])
+  expect events_by_tick(taken) == [(2301, [fell(1), rose(2)]), (2701, [rose(0)])]
+  expect taken[2..5].map(one => one.step.ticks()) == [301, 400, 913]
+}
+
+test "an event may fall on a stop, or nearer than min_step to one or to the step's start" {
+  (root, tick) = each((3000.0, 3000), (2999.0, 2999), (2000.5, 2001))
+  var run = Controller(0, 10_000, Settings { ..usual, min_step: 100 })
+  run.add_stop(3000)
+  taken = finish(run, step => [line(step, root)])
+  expect events_by_tick(taken) == [(tick, [rose(0)])]
+  expect taken[2].step.from == 2000 and taken[2].step.to == tick and taken[2].step.limit == :event
+  expect taken[2].step.ends_at_stop == (tick == 3000)
+  if tick == 2999 { expect lengths_and_limits(taken[3..4]) == [(1, :stop)] }
+}
+
+test "an event may fall on the end" {
+  taken = finish(Controller(0, 10_000, usual), step => [
+    Signal { ..line(step, 10_000.0), restarts: true },
+  ])
+  expect taken.size == 10 and taken[9].step.ends_at_stop and taken[9].events == [rose(0)]
+}
+
+test "a step of one tick that crosses is accepted at once" {
+  var run = Controller(0, 10_000, Settings { ..usual, first_step: 1 })
+  expect pass(edit run, offer(run), 0.5) is :accepted(_, events) and events == [rose(0)]
+}
+
+test "a jump in a huge step is found within the bound" {
+  huge = 1 << 62
+  run = Controller(0, huge, Settings { ..usual, first_step: huge, max_step: huge })
+  taken =
+    finish(run, step => [signal(step, tick => if tick < 123_456_789_012 { -1.0 } else { 1e300 })])
+  expect taken[0].step.to == 123_456_789_012 and taken[0].set_aside.size + 1 <= 130
+}
+
+test "a dropped ball's landing is found to the nanosecond in a dozen trials" {
+  second = 1_000_000_000
+  run = Controller(0, 10 * second, Settings { ..usual, first_step: second, max_step: second })
+  taken = finish(run, step => [
+    Signal { ..signal(step, tick => 10.0 - 4.905 * (F64(tick) / 1e9).powi(2)), watch: :falling },
+  ])
+  expect taken[1].step.to == 1_427_843_123 and taken[1].events == [fell(0)]
+  expect taken[1].set_aside.size + 1 <= 12
+}
+
+// A run that has got to 2000, and is about to try the step that has the event in it.
+fn before_search(settings: Settings = usual) -> Controller {
+  var run = Controller(0, 10_000, settings)
+  for _ in 0..2 { _ = pass(edit run, offer(run)) }
+  run
+}
+
+// The same, once the trial to 3000 has been set aside.
+fn searching(settings: Settings = usual) -> Controller {
+  var run = before_search(settings)
+  _ = pass(edit run, offer(run))
+  run
+}
+
+test "a trial that fails on its errors is rejected, whatever its signals" {
+  var run = before_search()
+  signals = [Signal { before: -500.5, after: each(F64.nan(), 499.5) }]
+  expect run.judge_with_signals(offer(run), [4.0], [1.0], signals) is :rejected(:over_tolerance(_))
+  taken = finish(run, step => [line(step, 2500.5)])
+  expect taken[0].step.to == 2400 and events_by_tick(taken) == [(2501, [rose(0)])]
+}
+
+test "a signal that isn't finite is refused, and the step can be judged again" {
+  var run = if each(false, true) { searching() } else { before_search() }
+  step = offer(run)
+  bad = each(F64.nan(), F64.infinity(), -F64.infinity())
+  broken = each(Signal { before: -500.5, after: bad }, Signal { before: bad, after: 1.0 })
+  expect run.judge_with_signals(step, [0.0], [1.0], [broken]) fails :signal_not_finite(0)
+  expect offer(run) == step and pass(edit run, step) is :set_aside
+}
+
+test "a search refuses another number of signals, or the old way of judging" {
+  var run = searching()
+  trial = offer(run)
+  error = each(0.0, 4.0)
+  signals = List.filled(each(0, 2), line(trial, 2500.5))
+  expect run.judge_with_signals(trial, [error], [1.0], signals) fails :search_needs_signals(1)
+  expect run.judge(trial, [error], [1.0]) fails :search_needs_signals(1)
+  expect finish(run, step => [line(step, 2500.5)])
+    == finish(searching(), step => [line(step, 2500.5)])
+}
+
+test "a stop inside the shortest trial that crossed ends the search" {
+  var run = searching()
+  held = offer(run)
+  run.add_stop(2200)
+  expect pass(edit run, held) fails :stale_step
+  taken = finish(run, step => [line(step, 2500.5)])
+  expect lengths_and_limits(taken[..1]) == [(200, :stop)] and taken[0].set_aside.is_empty()
+  expect taken[1].set_aside[0].to == 3175 and events_by_tick(taken) == [(2501, [rose(0)])]
+}
+
+test "a held trial is stale once its search has ended, even if it would fit" {
+  var run = before_search()
+  _ = pass(edit run, offer(run), 2010.5)
+  held = offer(run)
+  match each(0..3) {
+    0 => run.add_stop(2999)
+    1 => run.add_discontinuity(2999)
+    else => run.add_discontinuity(2000)
+  }
+
+  expect held.ticks() == 10 and offer(run).limit != :event
+  expect pass(edit run, held, 2010.5) fails :stale_step
+  expect run.judge(held, [0.0], [1.0]) fails :stale_step
+  expect run.report_not_converged(held) fails :stale_step
+}
+
+test "other stops leave the search going" {
+  var run = before_search()
+  _ = pass(edit run, offer(run), 2990.5)
+  held = offer(run)
+  run.add_stop(each(2000, 3000, 3001))
+  run.add_discontinuity(each(3000, 3001))
+  expect offer(run) == held and pass(edit run, held, 2990.5) is :set_aside
+}
+
+test "a restart that does nothing leaves the search going" {
+  var run = Controller(0, 10_000, usual)
+  _ = pass(edit run, offer(run), 500.5)
+  held = offer(run)
+  run.add_discontinuity(0)
+  expect offer(run) == held and pass(edit run, held, 500.5) is :set_aside
+}
+
+test "a last trial that gains a stop at its end is offered again as ending at one" {
+  var run = before_search()
+  for _ in 0..2 { _ = pass(edit run, offer(run), 3000.0) }
+  held = offer(run)
+  run.add_stop(3000)
+  expect pass(edit run, held, 3000.0) fails :stale_step
+  again = offer(run)
+  expect again.to == held.to and again.ends_at_stop and again.limit == :event
+  expect pass(edit run, again, 3000.0) is :accepted(_, [_])
+}
+
+test "a trial that was set aside can't be judged again while another is on offer" {
+  var run = if each(false, true) { searching() } else { before_search() }
+  step = offer(run)
+  expect pass(edit run, step) is :set_aside
+  expect pass(edit run, step) fails :stale_step
+}
+
+test "a trial that no longer crosses the second time is accepted with no event" {
+  var run = before_search()
+  for _ in 0..2 {
+    step = offer(run)
+    _ = run.judge_with_signals(
+      step,
+      [0.0],
+      [1.0],
+      [Signal { ..line(step, 3000.0), restarts: true }],
+    )
+  }
+
+  expect pass(edit run, offer(run), 3000.5) is :accepted(_, [])
+  expect run.position() == 3000 and offer(run).limit == :max_step
+}
+
+test "a rejection works as usual, and ends the search" {
+  var run = searching()
+  trial = offer(run)
+  (is_rejected, retry) = match each(0..3) {
+    0 => (run.judge_with_signals(trial, [4.0], [1.0], [line(trial, 2500.5)]) is :rejected(_), 200)
+    1 => (
+      run.judge_with_signals(trial, [F64.nan()], [1.0], [line(trial, 2500.5)]) is :rejected(_),
+      125,
+    )
+    else => (run.report_not_converged(trial) is :rejected(_), 125)
+  }
+
+  expect is_rejected and trial.ticks() == 500 and offer(run).ticks() == retry
+  expect run.judge(offer(run), [0.0], [1.0]) is :accepted(_)
+}
+
+test "a rejected trial of min_step or less gets the run stuck" {
+  var run = searching(Settings { ..usual, min_step: 600 })
+  trial = offer(run)
+  expect run.judge_with_signals(trial, [4.0], [1.0], [line(trial, 2500.5)]) is :stuck(_)
+  expect run.next_step() fails Stuck { position: 2000, ticks: 500, .. }
+}
