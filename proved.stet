@@ -1,18 +1,19 @@
 // Rules about a whole run, proved of functions that call the package as a user would. Nothing
 // imports this file.
 
-import ./stepsize { Controller, Settings, Step }
+import ./stepsize { Controller, Settings, Signal, Step }
 
 // Anything that a caller can do to a run. A step may be any at all, such as one that was held while
 // stops were added, or one from another run.
 pub type Action =
   | judge(Step, List<F64>, List<F64>)
+  | judge_with_signals(Step, List<F64>, List<F64>, List<Signal>)
   | not_converged(Step)
   | add_stop(Int)
   | add_discontinuity(Int)
 
 spec fn passes_in(action: Action, component: Size) -> Bool {
-  action is :judge(_, errors, _) and component < errors.size
+  action is :judge(_, errors, _) | :judge_with_signals(_, errors, _, _) and component < errors.size
 }
 
 // Returns the step that was accepted, if one was. A call that fails is ignored.
@@ -48,6 +49,11 @@ fn act(edit run: Controller, action: Action) -> Step? {
     match action {
       :judge(step, errors, tolerances) => if run.judge(step, errors, tolerances) is :accepted(_) {
         return step
+      }
+      :judge_with_signals(step, errors, tolerances, signals) => {
+        if run.judge_with_signals(step, errors, tolerances, signals) is :accepted(_, _) {
+          return step
+        }
       }
       :not_converged(step) => _ = run.report_not_converged(step)
       :add_stop(tick) => run.add_stop(tick)
@@ -103,13 +109,17 @@ pub fn accepted_steps(edit run: Controller, actions: [Action]) -> List<Step> {
 pub fn retry_is_shorter(edit run: Controller, rejection: Action, actions: [Action]) -> Bool {
   claim if succeeds { result }
 
-  (rejected, verdict) = match rejection {
-    :judge(step, errors, tolerances) => (step, run.judge(step, errors, tolerances))
-    :not_converged(step) => (step, run.report_not_converged(step))
+  (rejected, has_passed) = match rejection {
+    :judge(step, errors, tolerances) => (step, run.judge(step, errors, tolerances) is :accepted(_))
+    :judge_with_signals(step, errors, tolerances, signals) => (
+      step,
+      run.judge_with_signals(step, errors, tolerances, signals) is :accepted(_, _) | :set_aside,
+    )
+    :not_converged(step) => (step, run.report_not_converged(step) is :accepted(_))
     :add_stop(_) | :add_discontinuity(_) => return true
   }
 
-  if verdict is :accepted(_) or run.is_stuck() { return true }
+  if has_passed or run.is_stuck() { return true }
   for action in actions {
     // Only an accepted step can raise the allowed length again.
     invariant run.longest() < rejected.ticks() and run.position() == rejected.from < run.end()
@@ -125,10 +135,10 @@ fn is_shorter(retry: Step, rejected: Step) -> Bool {
   retry.from == rejected.from and retry.to < rejected.to
 }
 
-// Makes calls for as long as no step is rejected and the run doesn't pass `until`. If it has no
-// discontinuity up to there, it's left with at least a tenth of the length that it allowed at
-// first. It may begin in any state, so that's a tenth of the most since the last rejection or
-// restart.
+// Makes calls for as long as no step is rejected, no event restarts the run, and it doesn't pass
+// `until`. If it has no discontinuity up to there, it's left with at least a tenth of the length
+// that it allowed at first. It may begin in any state, so that's a tenth of the most since the last
+// rejection or restart.
 pub fn pass_steps(edit run: Controller, until: Int, actions: [Action]) {
   spec is_smooth = every tick: Int {
     if (old run).is_discontinuity(tick) { tick > until }
@@ -150,6 +160,19 @@ pub fn pass_steps(edit run: Controller, until: Int, actions: [Action]) {
         :judge(step, errors, tolerances) => {
           var trial = copy run
           if step.to > until or trial.judge(step, errors, tolerances) is not :accepted(_) { return }
+          run = trial
+        }
+        :judge_with_signals(step, errors, tolerances, signals) => {
+          var trial = copy run
+          if step.to > until { return }
+          match trial.judge_with_signals(step, errors, tolerances, signals) {
+            :accepted(_, events) => if events.any(event => signals[event.signal].restarts) {
+              return
+            }
+            :set_aside => {}
+            :rejected(_) | :stuck(_) => return
+          }
+
           run = trial
         }
         :not_converged(_) => return

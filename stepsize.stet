@@ -124,7 +124,7 @@ pub fn Controller.new(start: Int, end: Int, settings: Settings) -> Controller fa
     result.position() == start and result.end() == end and not result.is_stuck()
   }
 
-  claim if succeeds { result.covered() == 0 }
+  claim if succeeds { result.covered() == 0 and not result.is_searching() }
   claim if succeeds {
     result.min_step() == settings.min_step
       and result.max_step() == settings.max_step
@@ -169,6 +169,11 @@ pub fn Controller.add_stop(edit self, tick: Int) fails Misuse {
   }
 
   claim @keeps_length(old self)
+  claim if (old self).is_inside_search(tick) {
+    not @is_searching()
+  } else {
+    @keeps_search(old self)
+  }
 
   if tick < @course.position { fail :stop_is_behind(tick) }
   if tick > @course.position { @add_ahead(tick, :plain) }
@@ -186,6 +191,12 @@ pub fn Controller.add_discontinuity(edit self, tick: Int) fails Misuse {
   }
 
   claim if tick == @position() { @is_cautious() } else { @keeps_length(old self) }
+  claim if (old self).is_inside_search(tick)
+      or (tick == @position() and not (old self).is_fresh()) {
+    not @is_searching()
+  } else {
+    @keeps_search(old self)
+  }
 
   if tick < @course.position { fail :stop_is_behind(tick) }
   if tick > @course.position {
@@ -264,7 +275,7 @@ pub fn Controller.judge(edit self, step: Step, errors: [F64], tolerances: [F64])
     accuracy.is_worst(worst, errors, tolerances)
   }
 
-  claim if succeeds { @follows(old self, step, result) }
+  claim if succeeds { @follows(old self, step, result, false) }
 
   if not @allows(step) { fail :stale_step }
   if @search is some(search) { fail :search_needs_signals(search.crossed.signals.size) }
@@ -285,6 +296,41 @@ pub fn Controller.judge_with_signals(
   tolerances: [F64],
   signals: [Signal],
 ) -> SignalVerdict fails Misuse {
+  spec passes = accuracy.is_within(errors, tolerances)
+
+  claim succeeds
+    == ((old self).fits(step)
+      and (old self).takes_signals(signals.size)
+      and can_assess(errors, tolerances)
+      and (not passes
+        or every signal in signals { signal.before.is_finite() and signal.after.is_finite() }))
+  claim if fails { identical(self, old self) }
+  claim if succeeds { (result is :accepted(_, _) | :set_aside) == passes }
+  claim if succeeds and passes {
+    (result is :accepted(_, _)) == (old self).is_decided(step, crosses(signals))
+  }
+
+  claim if succeeds and result is :accepted(_, events) { crossing.lists(events, signals) }
+  claim if succeeds and result is :rejected(cause) | :stuck(cause) {
+    accuracy.is_to_blame(cause, errors, tolerances)
+  }
+
+  claim if succeeds
+      and result is :accepted(worst, _)
+        | :rejected(:over_tolerance(worst))
+        | :stuck(:over_tolerance(worst)) {
+    accuracy.is_worst(worst, errors, tolerances)
+  }
+
+  claim if succeeds {
+    match result {
+      :accepted(worst, _) => @follows(old self, step, :accepted(worst), restarts(signals))
+      :set_aside => @sets_aside(old self, step, crosses(signals)) and @takes_signals(signals.size)
+      :rejected(cause) => @follows(old self, step, :rejected(cause), false)
+      :stuck(cause) => @follows(old self, step, :stuck(cause), false)
+    }
+  }
+
   if not @allows(step) { fail :stale_step }
   if @search is some(search) and signals.size != search.crossed.signals.size {
     fail :search_needs_signals(search.crossed.signals.size)
@@ -312,7 +358,7 @@ pub fn Controller.report_not_converged(edit self, step: Step) -> Verdict fails M
   claim succeeds == (old self).fits(step)
   claim if fails { identical(self, old self) }
   claim if succeeds { result is :rejected(:not_converged) | :stuck(:not_converged) }
-  claim if succeeds { @follows(old self, step, result) }
+  claim if succeeds { @follows(old self, step, result, false) }
 
   if not @allows(step) { fail :stale_step }
   @reject(step, :not_converged)
@@ -436,7 +482,8 @@ pub spec fn Controller.min_step(self) -> Int { @pace.settings.min_step }
 
 pub spec fn Controller.max_step(self) -> Int { @pace.settings.max_step }
 
-pub spec fn Controller.is_searching(self) -> Bool { @search is not none }
+// No step has been accepted since the start or the last restart.
+pub spec fn Controller.is_fresh(self) -> Bool { @pace.is_fresh }
 
 // Whether the run could take this step now, however long ago it was offered. It jumps no stop, says
 // truly whether it ends at one, and if it doesn't, leaves no sliver before any. During a search
@@ -496,9 +543,16 @@ pub spec fn Controller.gains_stop(self, before: Controller, stop: Int) -> Bool {
     }
 }
 
-// What a verdict on a step does to the run.
-pub spec fn Controller.follows(self, before: Controller, step: Step, verdict: Verdict) -> Bool {
+// What a verdict on a step does to the run. `must_restart` is for an event that restarts it.
+pub spec fn Controller.follows(
+  self,
+  before: Controller,
+  step: Step,
+  verdict: Verdict,
+  must_restart: Bool,
+) -> Bool {
   @is_stuck() == (verdict is :stuck(_))
+    and not @is_searching()
     and @has_same_bounds(before)
     and (every tick: Int {
       @is_stop(tick) == (before.is_stop(tick) and tick != @position())
@@ -512,7 +566,7 @@ pub spec fn Controller.follows(self, before: Controller, step: Step, verdict: Ve
     and match verdict {
       :accepted(_) => @position() == step.to
         and @covered() == before.covered() + step.ticks()
-        and if before.is_discontinuity(step.to) {
+        and if must_restart or before.is_discontinuity(step.to) {
           @is_cautious()
         } else {
           @lowest() >= before.lowest()
@@ -520,4 +574,68 @@ pub spec fn Controller.follows(self, before: Controller, step: Step, verdict: Ve
       :rejected(_) => @stays_put(before) and @longest() < step.ticks()
       :stuck(_) => @stays_put(before) and step.ticks() <= before.min_step()
     }
+}
+
+// Whether any signal does what it's watched for.
+pub spec fn crosses(signals: [Signal]) -> Bool { crossing.crosses(signals) }
+
+// Whether one that does so restarts the run.
+pub spec fn restarts(signals: [Signal]) -> Bool {
+  any signal in signals {
+    signal.restarts and (crossing.goes(signal, :rising) or crossing.goes(signal, :falling))
+  }
+}
+
+pub spec fn Controller.is_searching(self) -> Bool { @search is not none }
+
+pub spec fn Controller.keeps_search(self, before: Controller) -> Bool {
+  identical(@search, before.search)
+}
+
+pub spec fn Controller.takes_signals(self, count: Int) -> Bool {
+  @search is not some(search) or count == search.crossed.signals.size
+}
+
+// The length of the search's longest trial that didn't cross, or 0 if there's none.
+pub spec fn Controller.longest_clear(self) -> Int { @search?.clear.ticks else 0 }
+
+// The length of its shortest trial that did, or 0 outside a search.
+pub spec fn Controller.shortest_crossed(self) -> Int { @search?.crossed.ticks else 0 }
+
+// The most trials that it can still take. That's 0 only outside a search.
+pub spec fn Controller.trials_left(self) -> Int { @search?.trials_left else 0 }
+
+pub spec fn Controller.is_inside_search(self, tick: Int) -> Bool {
+  @position() < tick < @position() + @shortest_crossed()
+}
+
+// Whether a trial that passes is accepted, and not set aside.
+pub spec fn Controller.is_decided(self, step: Step, has_crossed: Bool) -> Bool {
+  if has_crossed {
+    step.ticks() == @longest_clear() + 1
+  } else {
+    not @is_searching() or step.ticks() == @shortest_crossed()
+  }
+}
+
+// The runs differ at most in their searches. They have the same stops ahead, and have learned the
+// same from their errors.
+pub spec fn Controller.is_like(self, other: Controller) -> Bool {
+  @stays_put(other)
+    and identical(@pace, other.pace)
+    and identical(@stuck, other.stuck)
+    and every tick: Int {
+      @is_stop(tick) == other.is_stop(tick)
+        and @is_discontinuity(tick) == other.is_discontinuity(tick)
+    }
+}
+
+// What setting a trial aside does to the run.
+pub spec fn Controller.sets_aside(self, before: Controller, step: Step, has_crossed: Bool) -> Bool {
+  @is_like(before)
+    and @is_searching()
+    and @longest_clear() == (if has_crossed { before.longest_clear() } else { step.ticks() })
+    and @shortest_crossed() == (if has_crossed { step.ticks() } else { before.shortest_crossed() })
+    and @trials_left() + 1
+      == if before.is_searching() { before.trials_left() } else { 2 * step.ticks().bit_width() + 4 }
 }
