@@ -1,7 +1,7 @@
 // Rules about a whole run, proved of functions that call the package as a user would. Nothing
 // imports this file.
 
-import ./stepsize { Controller, Settings, Signal, Step }
+import ./stepsize { Controller, Settings, Signal, Step, crosses, restarts }
 
 // Anything that a caller can do to a run. A step may be any at all, such as one that was held while
 // stops were added, or one from another run.
@@ -283,4 +283,123 @@ pub fn step_after(start: Int, end: Int, settings: Settings, actions: [Action]) -
   }
 
   run.next_step()
+}
+
+// A step that got a verdict. `signals` is empty if it was judged without any.
+pub data Judged { step: Step, signals: List<Signal>, is_accepted: Bool }
+
+// Returns the step that got a verdict, if one did. A call that fails is ignored.
+fn judged(edit run: Controller, action: Action) -> Judged? {
+  {
+    match action {
+      :judge(step, errors, tolerances) => {
+        is_accepted = run.judge(step, errors, tolerances) is :accepted(_)
+        return Judged { step, signals: [], is_accepted }
+      }
+      :judge_with_signals(step, errors, tolerances, signals) => {
+        is_accepted = run.judge_with_signals(step, errors, tolerances, signals) is :accepted(_, _)
+        return Judged { step, signals, is_accepted }
+      }
+      :not_converged(step) => {
+        is_accepted = run.report_not_converged(step) is :accepted(_)
+        return Judged { step, signals: [], is_accepted }
+      }
+      :add_stop(tick) => run.add_stop(tick)
+      :add_discontinuity(tick) => run.add_discontinuity(tick)
+    }
+  } catch _ {}
+
+  none
+}
+
+// Returns the next step that gets a verdict, and if that starts a search, the rest of its trials.
+// Whatever the caller does, they're within the bound, and one that crosses is only accepted if it's
+// one tick long, or the trial one tick shorter didn't cross.
+pub fn trials_of_search(edit run: Controller, actions: [Action]) -> List<Judged> {
+  proved require not run.is_searching()
+
+  claim if result.first() is some(first) {
+    bound = 2 * first.step.ticks().bit_width() + 4
+    if run.is_searching() { result.size < bound } else { result.size <= bound }
+  }
+
+  claim every trial in result {
+    if trial.is_accepted and crosses(trial.signals) {
+      trial.step.ticks() == 1 or was_clear(result, trial.step.from, trial.step.to - 1)
+    }
+  }
+
+  // Only a trial that crosses starts a search.
+  claim if run.is_searching() or result.size > 1 { result.size > 0 and crosses(result[0].signals) }
+
+  var trials = List<Judged>()
+  for action in actions {
+    invariant run.is_searching() == (trials.size > 0)
+    invariant every trial in trials { not trial.is_accepted }
+    invariant if run.is_searching() {
+      crosses(trials[0].signals)
+        and trials.size + run.trials_left() == 2 * trials[0].step.ticks().bit_width() + 4
+    }
+
+    invariant run.longest_clear() == 0
+      or was_clear(trials, run.position(), run.position() + run.longest_clear())
+
+    if judged(edit run, action) is some(trial) { trials.push(trial) }
+    if trials.size > 0 and not offers_trial(run) { break }
+  }
+
+  trials
+}
+
+fn offers_trial(run: Controller) -> Bool {
+  offered = run.next_step() catch _ { return false }
+  offered is some(step) and step.limit is :event
+}
+
+spec fn was_clear(trials: [Judged], from: Int, to: Int) -> Bool {
+  any trial in trials {
+    trial.step.from == from and trial.step.to == to and not crosses(trial.signals)
+  }
+}
+
+// Judges each trial that's offered by the next errors and signals, until one is accepted. Returns
+// the run then, and one that made no search, but took that step to a stop, or to a discontinuity
+// if the event restarts. They're left in the same state.
+pub fn runs_after_event_and_stop(
+  run: Controller,
+  outcomes: [(List<F64>, List<Signal>)],
+  tolerances: [F64],
+) -> (Controller, Controller)? {
+  proved require not run.is_searching()
+
+  claim if succeeds and result is some((at_event, at_stop)) {
+    at_event.is_like(at_stop) and not at_event.is_searching()
+  }
+
+  var searched = copy run
+  for (errors, signals) in outcomes {
+    invariant searched.is_like(run)
+
+    step = try searched.next_step()
+    verdict = searched.judge_with_signals(step, errors, tolerances, signals)
+    if verdict is :set_aside { continue }
+    :accepted(worst, events) = verdict else return none
+
+    var stopped = copy run
+    if events.any(event => signals[event.signal].restarts) {
+      stopped.add_discontinuity(step.to)
+    } else {
+      stopped.add_stop(step.to)
+    }
+
+    to_stop = try stopped.next_step()
+    prove stopped.is_stop(step.to)
+    prove to_stop.from == step.from and to_stop.to == step.to
+    prove stopped.is_discontinuity(step.to) == (run.is_discontinuity(step.to) or restarts(signals))
+    usual = stopped.judge(to_stop, errors, tolerances)
+    prove usual is :accepted(same) and identical(same, worst)
+    return (searched, stopped)
+  }
+
+  none
 }

@@ -277,6 +277,10 @@ pub fn Controller.judge(edit self, step: Step, errors: [F64], tolerances: [F64])
 
   claim if succeeds { @follows(old self, step, result, false) }
 
+  claim if succeeds and result is :accepted(worst) {
+    identical(@pace, pace_after(old @pace, step, worst, (old self).is_discontinuity(step.to)))
+  }
+
   if not @allows(step) { fail :stale_step }
   if @search is some(search) { fail :search_needs_signals(search.crossed.signals.size) }
 
@@ -329,6 +333,11 @@ pub fn Controller.judge_with_signals(
       :rejected(cause) => @follows(old self, step, :rejected(cause), false)
       :stuck(cause) => @follows(old self, step, :stuck(cause), false)
     }
+  }
+
+  claim if succeeds and result is :accepted(worst, _) {
+    is_discontinuity = (old self).is_discontinuity(step.to) or restarts(signals)
+    identical(@pace, pace_after(old @pace, step, worst, is_discontinuity))
   }
 
   if not @allows(step) { fail :stale_step }
@@ -395,17 +404,16 @@ fn Controller.accept_or_set_aside(
     return :set_aside
   }
 
-  _ = @accept(step, worst)
-  if events.any(event => signals[event.signal].restarts) { @pace.restart() }
+  _ = @accept(step, worst, events.any(event => signals[event.signal].restarts))
   :accepted(worst, events)
 }
 
-fn Controller.accept(edit self, step: Step, worst: Reading) -> Verdict {
+fn Controller.accept(edit self, step: Step, worst: Reading, must_restart: Bool = false) -> Verdict {
   proved require @allows(step)
 
   @search = none
   @pace.note_accepted(step.ticks(), worst)
-  if @course.advance(step.to) == :discontinuity { @pace.restart() }
+  if @course.advance(step.to) == :discontinuity or must_restart { @pace.restart() }
   :accepted(worst)
 }
 
@@ -574,6 +582,13 @@ pub spec fn Controller.follows(
       :rejected(_) => @stays_put(before) and @longest() < step.ticks()
       :stuck(_) => @stays_put(before) and step.ticks() <= before.min_step()
     }
+}
+
+// The pace after an accepted step depends on just these, whichever way the step was judged.
+fn pace_after(take before: Pace, step: Step, worst: Reading, is_discontinuity: Bool) -> Pace {
+  before.note_accepted(step.ticks(), worst)
+  if is_discontinuity { before.restart() }
+  before
 }
 
 // Whether any signal does what it's watched for.
