@@ -1,5 +1,5 @@
 # stepsize
-A step size controller for simulators and curve tracers. You estimate a step's error. It accepts or rejects the step, chooses the next one, and lands exactly on the stops that you require. Positions and lengths are whole ticks, and you choose what a tick stands for.
+A step size controller for simulators and curve tracers. You estimate a step's error. It accepts or rejects the step, chooses the next one, lands exactly on the stops that you require, and finds events to the tick. Positions and lengths are whole ticks, and you choose what a tick stands for.
 
 In your own project, run `stet add PATH/TO/THIS/FOLDER local/stepsize`. This program then follows y' = -y for two seconds:
 
@@ -32,26 +32,75 @@ It prints `y = 0.3679 at tick 1000000` and `y = 0.1353 at tick 2000000`. demo/ma
 | `Controller(start, end, settings)` | Starts a run. It only goes forward, so to integrate backward, let a tick stand for a negative time. |
 | `next_step()` | Returns the step to try, or none at the end. It changes nothing. |
 | `judge(step, errors, tolerances)` | Takes an error and a tolerance for each component. Returns `:accepted` with the worst component, or `:rejected` or `:stuck` with the cause. |
+| `judge_with_signals(step, errors, tolerances, signals)` | The same, and finds events. It may also return `:set_aside`, and its `:accepted` lists the events too. |
 | `report_not_converged(step)` | Rejects a step whose solver failed. |
 | `add_stop(tick)` | Makes the run land on that tick. Add stops at any time, in any order. |
 | `add_discontinuity(tick)` | The same, and the run restarts there with a short step. Pass `position()` to restart now. |
 | `position()`, `covered()`, `end()`, `is_stuck()` | Say where the run is. |
 | `tolerance(absolute, relative, before, after)` | Works out the usual mixed tolerance for one component. |
 
-A step has `from`, `to`, `ticks()`, `ends_at_stop` and `limit`, which says what keeps it from being longer. That's `:component(i)`, where i is an index into your errors, or else `:not_converged`, `:first_step`, `:restart`, `:growth`, `:max_step` or `:stop`. The index may come from several steps back, so check it if your number of components can shrink.
+A step has `from`, `to`, `ticks()`, `ends_at_stop` and `limit`, which says what keeps it from being longer. That's `:component(i)`, where i is an index into your errors, or else `:not_converged`, `:first_step`, `:restart`, `:growth`, `:max_step`, `:stop` or `:event`. The index may come from several steps back, so check it if your number of components can shrink.
 
-If a trial shows an event inside the step, don't judge it. Add a stop or a discontinuity at the event, and ask for the next step again. Do the same if you add a stop at the step's end or less than a step after it, since the step that you hold would then be refused as `:stale_step`. For a stop at its end, the new step covers the same ticks, so you can reuse your trial.
+If you add a stop inside a step that you hold, at its end or less than a step after it, ask for the next step again, since the old one would be refused as `:stale_step`. For a stop at its end, the new step covers the same ticks, so you can reuse your trial.
 
 A restart allows a tenth of the length that would have been allowed without it, or `first_step` if that's less, and never less than `min_step`. The stops ahead and the end play no part in that. The step is then evened out like any other.
 
 A call with bad arguments fails with a `Misuse`, and changes nothing.
+
+## Events
+If you don't know an event's tick, give the controller a signal that passes through zero there. This ball drops from ten metres:
+
+```stet
+import local/stepsize { Controller, Settings, Signal }
+
+fn main() {
+  // A tick is a microsecond. max_step is well under the time between two bounces.
+  settings = Settings { error_order: 2.0, first_step: 1000, max_step: 100_000 }
+  var run = Controller(0, 6_000_000, settings)
+
+  var height = 10.0, speed = 0.0
+  while run.next_step() is some(step) {
+    h = F64(step.ticks()) / 1e6
+    rough = height + speed * h
+    trial = rough - 9.81 * h * h / 2.0
+    floor = Signal { before: height, after: trial, watch: :falling, restarts: true }
+    if run.judge_with_signals(step, [trial - rough], [0.01], [floor]) is :accepted(_, events) {
+      height = trial
+      speed -= 9.81 * h
+      if not events.is_empty() {
+        height = -height  // It's just under the floor, and has to start above it to fall again.
+        speed *= -0.8
+        Console.print("bounce at tick {step.to}")
+      }
+    }
+  }
+}
+```
+
+It prints bounces at ticks 1427844, 3712396 and 5540040.
+
+A signal rises if it starts under zero and ends at zero or more, and falls if it starts over zero and ends at zero or less. `watch` is `:rising`, `:falling` or by default `:either`. A trial *crosses* if any signal does what it's watched for. Errors come first, so a trial that fails on them is rejected whatever its signals' values. Otherwise a value that isn't finite is refused.
+
+A trial that passes and crosses is `:set_aside`, unless it's one tick long. The run stays where it is, and a search begins. Its trials have the limit `:event`, aren't evened out, and may be under `min_step`. One is accepted when it crosses, and is one tick long or one tick longer than a trial that didn't. So the right trial may be offered twice, and if it no longer crosses, it's accepted with no event.
+
+`:accepted(worst, events)` has an `Event` for each signal that crossed, in order, with its index in `signal` and its `direction`. The run goes on as if the step had landed on a stop, or on a discontinuity if one of those signals `restarts`. `ends_at_stop` is still only true at your own stops and the end.
+
+Counting the first and the last, a search takes at most 2b + 4 trials, where b is the number of binary digits in the first one's length. A smooth signal takes about a dozen or fewer. It takes more if your ticks are so fine that its value, as a float, stays the same for many of them.
+
+During a search, `judge` is refused, and so is another number of signals. A rejection ends the search. So does a restart that takes effect, or a stop or discontinuity that you add strictly inside the shortest trial that crossed, and the trial that you hold is then stale.
+
+The search has its limits:
+- A signal that crosses and returns within one step is missed. Set `max_step` under the shortest time between crossings.
+- Of several crossings by one signal in one step, a later one may be found.
+- A signal that starts a step at zero neither rises nor falls in it.
+- A trial of `min_step` or less that's rejected gets the run stuck, like any other step. So your solver has to cope with steps as short as one tick.
 
 ## Settings
 | Setting | Default | Meaning |
 |-|-|-|
 | `error_order` | required | The power of the length that your error estimate grows with, such as 5 for Dormand-Prince 5(4). |
 | `first_step` | required | The length to try first, and the most to try after a discontinuity. |
-| `min_step` | 1 | If a step this short is rejected, the run is stuck. Only the approach to a stop makes one shorter. |
+| `min_step` | 1 | If a step this short is rejected, the run is stuck. Only the approach to a stop, or the search for an event, makes one shorter. |
 | `max_step` | no limit | The longest step. |
 | `max_growth` | 5 | How many times longer the allowed length may get at once. A step that follows one cut short by a stop can be a larger multiple of that one. |
 | `safety` | 0.8 | The fraction to aim for, of the length that would just meet the tolerance. |
@@ -67,18 +116,21 @@ So an accepted step never cuts the allowed length to under a tenth of the most t
 The rule has its limits. A problem that really gets harder may pay one more rejection for each tenfold fall in length. A floor that asks for about the same length again starts no doubling, so it can keep a short step short. If your errors have a floor, you do better to raise `safety` or the tolerance, until the floor is well under `safety` to the power `error_order`, times the tolerance.
 
 ## What's proved
-For any errors, tolerances and order of calls, including a step that you held while adding stops:
-- A step that's judged is accepted exactly when every error is finite and within its tolerance. One that didn't converge is never accepted. A step that was just offered is never refused as stale.
+For any errors, tolerances, signals and order of calls, including a step that you held while adding stops:
+- A step that's judged is accepted or set aside exactly when every error is finite and within its tolerance. One that didn't converge is never accepted. A step that was just offered is never refused as stale.
 - After a rejection for any cause, the run is stuck, or every step is strictly shorter until one is accepted.
 - Between rejections and restarts, the allowed length never falls under a tenth of what it was at any earlier point. A step can be shorter than is allowed, since it's evened out.
 - Accepted steps add up exactly to the distance covered.
 - No step that's offered or accepted jumps over a stop or the end, or is longer than `max_step`. Its `ends_at_stop` is true exactly when it lands on one.
-- If such a step doesn't land on the next stop, it leaves at least its own length, less one tick, before it. A stop that you add after a step was accepted can be any distance on.
-- A step that's offered is an equal share of the way to the next stop, in as few steps as the allowed length permits. Unless it lands there, it's over half of `min_step`.
+- If such a step doesn't land on the next stop, and its limit isn't `:event`, it leaves at least its own length, less one tick, before it. A stop that you add after a step was accepted can be any distance on.
+- Outside a search, a step that's offered is an equal share of the way to the next stop, in as few steps as the allowed length permits. Unless it lands there, it's over half of `min_step`.
 - A discontinuity stays one until it's reached, even if you add a plain stop there. The step after it is no longer than `first_step`, or `min_step` if that's more.
 - When an accepted step lands on a discontinuity, the restart allows exactly a tenth of the length that would have been allowed without it, rounded down, or `first_step` if that's less, and never less than `min_step`. Adding a later stop beforehand doesn't change that length.
+- A step that crosses is only accepted if it's one tick long, or the trial one tick shorter in the same search didn't cross. An acceptance lists exactly the signals that crossed, in order, with their directions.
+- Only a trial that crosses starts a search, and a search is over within 2b + 4 trials. It also ends on a rejection, a restart that takes effect or a stop strictly inside the shortest trial that crossed, and other stops leave it as it was.
+- A trial that's set aside changes nothing but the search. After an event, the run has the position, stops, allowed length and memory of errors that it would have had after the same step to a stop, or to a discontinuity if the event restarts.
 - The component that a rejection blames really has that fault. The one named on acceptance is one of those passed in, its ratio is right, and no other has a greater one. The same goes for a step that's over tolerance, among the components that are over.
-- A step's `limit` only names a component that some call passed in, and is `:stop` exactly when the step lands on one short of the allowed length.
+- A step's `limit` only names a component that some call passed in. It's `:event` exactly during a search, and otherwise `:stop` exactly when the step lands on one short of the allowed length.
 - `next_step` returns none only at the end. A run only gets stuck when a step of `min_step` or less is rejected, and then stays stuck.
 - `tolerance` is NaN for a value that isn't finite. Otherwise it's at least `absolute`, if that and `relative` are zero or more.
 - A run starts exactly when its span and settings are in range. A call that fails changes nothing.
@@ -88,12 +140,13 @@ The claims are in stepsize.stet, and those about a whole run are in proved.stet.
 
 ## What's only tested
 - How the allowed length is chosen within those bounds: the filters, the limits on growth and on a single cut, when the length doubles, the size of a retry, and what a restart or a failure to converge forgets. So nothing proves that a run takes a sensible number of steps.
-- That a step's `limit` gives the right component or reason, apart from `:stop`.
+- That a step's `limit` gives the right component or reason, apart from `:stop` and `:event`.
+- That a smooth signal takes about a dozen trials or fewer.
 - Which component is named in a tie, and that one that isn't finite comes first.
 - Which `Misuse` a refused call gives, what `Stuck` holds, and their messages.
 - The exact value that `tolerance` gives, and the settings' defaults.
 
-The tests include a real integrator on an orbit, a stiff problem and a solution that blows up, and generated runs in which steps are held while stops are added.
+The tests include a real integrator on an orbit, a stiff problem and a solution that blows up, generated runs in which steps are held while stops are added, and generated searches that are compared with a model and with a run that has no signals.
 
 ## What's checked at run time
-A call's arguments: the settings and the span, that a stop isn't behind the run, that a step isn't stale, and that there are errors, each with a tolerance that isn't negative. A failed check is a `Misuse`.
+A call's arguments: the settings and the span, that a stop isn't behind the run, that a step isn't stale, that there are errors, each with a tolerance that isn't negative, that a passing trial's signals are finite, and that a search keeps its number of signals. A failed check is a `Misuse`.

@@ -8,8 +8,8 @@ pub data Settings {
   error_order: F64,
   // The length to try first. It's brought within min_step and max_step.
   first_step: Int,
-  // Only the approach to a stop makes a step shorter than this. If a step of this length or less is
-  // rejected, the run is stuck.
+  // Only the approach to a stop, or the search for an event, makes a step shorter than this. If a
+  // step of this length or less is rejected, the run is stuck.
   min_step: Int = 1,
   max_step: Int = Int.max_value(),
   // How many times longer the allowed length may get after one accepted step. It's over 1.

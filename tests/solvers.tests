@@ -1,7 +1,7 @@
 // The controller driving a real integrator, on problems whose answers are known.
 
 import math { tau }
-import stepsize { Controller, Filter, Settings, Stuck, tolerance }
+import stepsize { Controller, Filter, Settings, Signal, Stuck, tolerance }
 
 const ticks_per_unit = 1e12
 
@@ -74,4 +74,32 @@ test "a solution that blows up gets stuck there, and the component is named" {
   }
 
   panic("the run went through the singularity")
+}
+
+test "the README's ball bounces when it should, for a few trials each time" {
+  settings = Settings { error_order: 2.0, first_step: 1000, max_step: 100_000 }
+  var run = Controller(0, 6_000_000, settings)
+  var height = 10.0, speed = 0.0, bounces = List<Int>(), set_aside = 0
+  while run.next_step() is some(step) {
+    h = F64(step.ticks()) / 1e6
+    rough = height + speed * h
+    trial = rough - 9.81 * h * h / 2.0
+    floor = Signal { before: height, after: trial, watch: :falling, restarts: true }
+    verdict = run.judge_with_signals(step, [trial - rough], [0.01], [floor])
+    if verdict is :set_aside { set_aside += 1 }
+    if verdict is :accepted(_, events) {
+      height = trial
+      speed -= 9.81 * h
+      if not events.is_empty() {
+        height = -height
+        speed *= -0.8
+        bounces.push(step.to)
+      }
+    }
+  }
+
+  // Each bounce is up to a tick late, which gives the ball a little more speed.
+  fall = (20.0 / 9.81).sqrt() * 1e6
+  expect bounces.size == 3 and set_aside <= 12
+  for i, falls in [1.0, 2.6, 3.88] { expect 0.0 <= F64(bounces[i]) - falls * fall < 10.0 }
 }
