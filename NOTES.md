@@ -51,6 +51,6 @@
 - A trial that passes and crosses is set aside and starts a search. If it's one tick long it's accepted at once, with the limit that it had.
 - A search's trials aren't evened out, may be under `min_step`, and are no longer than the shortest that crossed. Those that pass are set aside until one is accepted under rule 11, or is offered a second time and no longer crosses.
 - An acceptance lists the signals that crossed in that trial, in order of index. The run goes on as if the step had landed on a stop, or on a discontinuity if a listed signal restarts. Trials that were set aside leave no trace.
-- A search ends on a rejection, on a restart that takes effect, or when a stop or a discontinuity is added strictly inside the shortest trial that crossed. Its `:event` trials are then stale.
+- A search ends on a rejection, on a restart that takes effect, or when a stop or a discontinuity is added strictly inside the shortest trial that crossed. Its `:event` trials are then stale, unless a new search offers the very same one. Its first trial is an ordinary step, so it can be judged again if it still fits after a restart.
 - During a search only the trial that's on offer can be judged. A stop added at the end of the shortest trial that crossed leaves the search going, but a held trial that ends there is stale, and is offered again as ending at a stop.
 - During a search, `judge` or another number of signals is refused, even with errors that fail. Only the number is checked, so each trial goes by the start values, directions and restarts that come with it.

@@ -31,7 +31,8 @@ fn trials_by_halving(gap: Int) -> Int {
   (gap - 1).bit_width() + 1
 }
 
-// Starts from a trial that crossed.
+// Starts from a trial that crossed. That's the first of at most 2b + 4, where b is the number of
+// binary digits in its length.
 pub fn Search.new(take first: Trial) -> Search {
   proved require first.ticks >= 1
 
