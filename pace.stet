@@ -42,6 +42,7 @@ pub type Limit =
   | not_converged    // A recent failure to converge.
   | first_step
   | restart
+  | chosen  // The caller set the length.
   | growth  // The length is on its way up. The errors allow much more, or had cut it too far.
   | max_step
   | stop   // A stop, or the end, is nearer than a full step.
@@ -60,12 +61,15 @@ pub type Pace {
   // by less than double.
   wanted: F64,
   // The least that errors which pass can cut `longest` to. That's a tenth of the most that it has
-  // been since the start, a rejection or a restart, or min_step if that's more.
+  // been since the start, a rejection, a restart or a length that was set, or min_step if that's
+  // more.
   pub readonly lowest: Int,
   is_doubling: Bool,  // Since then, errors that passed have asked for less than `lowest`.
   history: History,
   brake: Brake,
-  pub readonly is_fresh: Bool,  // No step has been accepted since the start or a restart.
+  // Since the start or a restart, no step has been accepted, and no length has been set that's too
+  // long to restart with.
+  pub readonly is_fresh: Bool,
 }
   claim 1 <= @settings.min_step <= @lowest <= @longest <= @settings.max_step
   claim @longest <= 10 * @lowest
@@ -88,13 +92,14 @@ pub fn Pace.new(settings: Settings) -> Pace {
 
   longest = settings.first_step.clamp(settings.min_step, settings.max_step)
   limit: Limit = if settings.first_step > longest { :max_step } else { :first_step }
-  Pace.fresh(settings, longest, limit)
+  Pace.starting_at(settings, longest, limit, is_fresh: true)
 }
 
 // A pace that has learned nothing from any step.
-fn Pace.fresh(settings: Settings, longest: Int, limit: Limit) -> Pace {
+fn Pace.starting_at(settings: Settings, longest: Int, limit: Limit, is_fresh: Bool) -> Pace {
   proved require 1 <= settings.min_step <= longest <= settings.max_step
-  proved require longest <= max(settings.first_step, settings.min_step), limit is not :stop | :event
+  proved require not is_fresh or longest <= max(settings.first_step, settings.min_step)
+  proved require limit is not :stop | :event
 
   Pace {
     settings,
@@ -105,7 +110,7 @@ fn Pace.fresh(settings: Settings, longest: Int, limit: Limit) -> Pace {
     is_doubling: false,
     history: History.new(),
     brake: no_brake,
-    is_fresh: true,
+    is_fresh,
   }
 }
 
@@ -211,7 +216,15 @@ pub fn Pace.restart(edit self) {
   if @is_fresh { return }
 
   longest = max(min(@longest / restart_divisor, @settings.first_step), @settings.min_step)
-  self = Pace.fresh(@settings, longest, :restart)
+  self = Pace.starting_at(@settings, longest, :restart, is_fresh: true)
+}
+
+// Forgets what the errors have shown, and goes on with the caller's length.
+pub fn Pace.set_length(edit self, ticks: Int) {
+  longest = ticks.clamp(@settings.min_step, @settings.max_step)
+  limit: Limit = if ticks > longest { :max_step } else { :chosen }
+  is_fresh = @is_fresh and longest <= max(@settings.first_step, @settings.min_step)
+  self = Pace.starting_at(@settings, longest, limit, is_fresh)
 }
 
 // The length that would have met the tolerance with the margin that `safety` asks for. It's

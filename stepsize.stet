@@ -77,6 +77,8 @@ pub type Misuse =
   | negative_tolerance(Size)
   | signal_not_finite(Size)
   | search_needs_signals(Size)  // It needs this many.
+  | bad_length
+  | search_in_progress
 
 Misuse is Shown {
   fn text(self) -> Text {
@@ -91,6 +93,8 @@ Misuse is Shown {
       :signal_not_finite(signal) => "signal {signal} isn't finite"
       :search_needs_signals(count) =>
         "a trial of this search has to be judged with {count.with_noun("signal", "signals")}"
+      :bad_length => "a length has to be at least 1"
+      :search_in_progress => "the length can't be set during a search for an event"
     }
   }
 }
@@ -212,6 +216,14 @@ fn Controller.add_ahead(edit self, tick: Int, kind: StopKind) {
 
   if @search is some(search) and tick < @course.position + search.crossed.ticks { @search = none }
   @course.add_stop(tick, kind)
+}
+
+// Sets the allowed length, within min_step and max_step, and forgets the errors so far. Later
+// errors go on from there. It's refused during a search for an event.
+pub fn Controller.set_length(edit self, ticks: Int) fails Misuse {
+  if ticks < 1 { fail :bad_length }
+  if @search is not none { fail :search_in_progress }
+  @pace.set_length(ticks)
 }
 
 // Returns the step to try, or none once the run is at its end. A stuck run fails, so that no loop
@@ -430,10 +442,10 @@ fn Controller.reject(edit self, step: Step, cause: Cause) -> Verdict {
   :rejected(cause)
 }
 
-// A step goes stale once it's judged, or if a restart calls for a shorter one. It also does if a
-// stop is added inside it, at its end, or so soon after it that a sliver would be left. A stop
-// that's further off would only have evened it out differently, so that doesn't count. A search
-// only allows the trial that it's offering, however near to a stop that ends.
+// A step goes stale once it's judged, or if a restart or the caller asks for a shorter one. It also
+// does if a stop is added inside it, at its end, or so soon after it that a sliver would be left. A
+// stop that's further off would only have evened it out differently, so that doesn't count. A
+// search only allows the trial that it's offering, however near to a stop that ends.
 fn Controller.allows(self, step: Step) -> Bool {
   claim result == @fits(step)
 
@@ -480,8 +492,8 @@ spec fn names(verdict: Verdict, component: Size) -> Bool {
 // No step that's longer than this is offered or judged.
 pub spec fn Controller.longest(self) -> Int { @pace.longest }
 
-// Short of a rejection or a restart, `longest` never falls under this, which is a tenth of it or
-// more.
+// Short of a rejection, a restart or a length that's set, `longest` never falls under this, which
+// is a tenth of it or more.
 pub spec fn Controller.lowest(self) -> Int { @pace.lowest }
 
 pub spec fn Controller.first_step(self) -> Int { @pace.settings.first_step }
@@ -490,7 +502,8 @@ pub spec fn Controller.min_step(self) -> Int { @pace.settings.min_step }
 
 pub spec fn Controller.max_step(self) -> Int { @pace.settings.max_step }
 
-// No step has been accepted since the start or the last restart.
+// Since the start or the last restart, no step has been accepted, and no length has been set that's
+// too long to restart with.
 pub spec fn Controller.is_fresh(self) -> Bool { @pace.is_fresh }
 
 // Whether the run could take this step now, however long ago it was offered. It jumps no stop, says

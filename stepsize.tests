@@ -243,6 +243,8 @@ test "a refusal says what was wrong" {
     (Misuse.negative_tolerance(2), "the tolerance of component 2 is negative"),
     (Misuse.signal_not_finite(2), "signal 2 isn't finite"),
     (Misuse.search_needs_signals(1), "a trial of this search has to be judged with 1 signal"),
+    (Misuse.bad_length, "a length has to be at least 1"),
+    (Misuse.search_in_progress, "the length can't be set during a search for an event"),
   )
   expect "{misuse}" == message
 }

@@ -35,6 +35,7 @@ fn describe(limit: Limit) -> Text {
     :not_converged => "the solver"
     :first_step => "the first step"
     :restart => "the restart"
+    :chosen => "the length that was set"
     :growth => "the limit on growth"
     :max_step => "the longest step"
     :stop => "a stop"

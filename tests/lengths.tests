@@ -1,0 +1,208 @@
+// Setting the length in mid-run, through the public interface only.
+
+import stepsize { Controller, Filter, Limit, Settings, Signal, Step, Stuck, Verdict }
+
+const usual = Settings { error_order: 2.0, first_step: 100, max_step: 20_000 }
+
+fn offer(run: Controller) -> Step { run.next_step() else panic("the run has ended") }
+
+// Judges the next step by one error, with a tolerance of 1.
+fn report(edit run: Controller, error: F64) -> Verdict { run.judge(offer(run), [error], [1.0]) }
+
+// A run whose first step has been accepted.
+fn started(settings: Settings = usual) -> Controller {
+  var run = Controller(0, 100_000, settings)
+  _ = report(edit run, 0.0)
+  run
+}
+
+// The lengths and limits of the next steps, if they have no error.
+fn next_steps(take run: Controller, count: Size) -> List<(Int, Limit)> {
+  var steps = List<(Int, Limit)>()
+  for _ in 0..count {
+    steps.push((offer(run).ticks(), offer(run).limit))
+    _ = report(edit run, 0.0)
+  }
+
+  steps
+}
+
+test "a length that's set is evened out, and the errors go on from it" {
+  var run = started()
+  run.set_length(10_000)
+  expect next_steps(run, 2) == [(9990, :chosen), (17_982, :max_step)]
+}
+
+test "a length can be set before the first step" {
+  var run = Controller(0, 100_000, usual)
+  run.set_length(4000)
+  expect next_steps(run, 1) == [(4000, :chosen)]
+}
+
+test "a length is brought within min_step and max_step" {
+  (ticks, length, limit) = each(
+    (Int.max_value(), 19_980, Limit.max_step),
+    (1_000_000, 19_980, Limit.max_step),
+    (20_001, 19_980, Limit.max_step),
+    (20_000, 19_980, Limit.chosen),
+    (7, 50, Limit.chosen),
+    (1, 50, Limit.chosen),
+  )
+  var run = started(Settings { ..usual, min_step: 50 })
+  run.set_length(ticks)
+  expect next_steps(run, 1) == [(length, limit)]
+}
+
+test "a length under 1 is refused" {
+  var run = started()
+  expect run.set_length(each(0, -1, Int.min_value())) fails :bad_length
+  expect next_steps(run, 1) == [(500, :growth)]
+}
+
+test "a stop cuts a length that's set short, or evens it out" {
+  var near = started(), far = started()
+  near.add_stop(4000)
+  near.set_length(10_000)
+  expect next_steps(near, 2) == [(3900, :stop), (9600, :chosen)]
+  far.add_stop(12_100)
+  far.set_length(10_000)
+  expect next_steps(far, 1) == [(6000, :chosen)]
+}
+
+test "a held step is stale after a much shorter length is set, and the run climbs from there" {
+  var run = started(Settings { ..usual, first_step: 20_000 })
+  held = offer(run)
+  run.set_length(100)
+  expect held.to == 40_000
+  expect run.judge(held, [0.0], [1.0]) fails :stale_step
+  expect next_steps(run, 3) == [(100, :chosen), (500, :growth), (2482, :growth)]
+}
+
+test "a held step can be judged unless it's longer than the new length" {
+  var run = started()
+  held = offer(run)
+  run.set_length(499)
+  expect run.judge(held, [0.0], [1.0]) fails :stale_step
+  run.set_length(each(500, 10_000))
+  expect run.judge(held, [0.0], [1.0]) is :accepted(_) and run.position() == 600
+}
+
+test "a short held step leaves the new length as it is, unless it's rejected" {
+  (error, length, limit) = each((1.0, 9940, Limit.chosen), (4.0, 200, Limit.component(0)))
+  var run = started()
+  held = offer(run)
+  run.set_length(10_000)
+  _ = run.judge(held, [error], [1.0])
+  expect next_steps(run, 1) == [(length, limit)]
+}
+
+test "a step of the length that was set is rejected as usual" {
+  var run = started()
+  run.set_length(10_000)
+  expect report(edit run, 4.0) is :rejected(_)
+  expect next_steps(run, 1) == [(3996, :component(0))]
+}
+
+test "setting a length ends the slow growth that follows a breakdown" {
+  var run = Controller(0, 100_000, usual)
+  _ = run.report_not_converged(offer(run))
+  expect report(edit run, 0.0) is :accepted(_) and run.position() == 25
+  run.set_length(1000)
+  expect next_steps(run, 2) == [(1000, :chosen), (4949, :growth)]
+}
+
+test "setting a length ends the doubling, and the tenth is counted from it" {
+  // An error at its tolerance asks for a quarter of the length.
+  var run = Controller(0, 1 << 60, Settings { error_order: 1.0, first_step: 64_000, safety: 0.25 })
+  for _ in 0..2 { _ = report(edit run, 1.0) }
+  expect offer(run).ticks() == 32_000 and offer(run).limit == :growth
+
+  (ticks, cut, doubled) = each((400, 100, 200), (4_000_000, 1_000_000, 2_000_000))
+  run.set_length(ticks)
+  _ = report(edit run, 1.0)
+  expect offer(run).ticks() == cut
+  _ = report(edit run, 1.0)
+  expect offer(run).ticks() == doubled
+}
+
+test "a length is refused during a search, which goes on to its event" {
+  var run = started(), trials = List<Int>()
+  while run.position() == 100 {
+    step = offer(run)
+    trials.push(step.to)
+    signal = Signal { before: F64(step.from) - 300.5, after: F64(step.to) - 300.5 }
+    if run.judge_with_signals(step, [0.0], [1.0], [signal]) is :set_aside {
+      next = offer(run)
+      expect run.set_length(10_000) fails :search_in_progress
+      expect run.set_length(0) fails :bad_length
+      expect offer(run) == next
+    }
+  }
+
+  expect trials[0] == 600 and run.position() == 301
+  expect next_steps(run, 1) == [(499, :growth)]
+  run.set_length(10_000)
+  expect next_steps(run, 1) == [(9970, :chosen)]
+}
+
+test "a stuck or finished run stays so" {
+  var stuck = Controller(0, 100_000, Settings { ..usual, min_step: 100 })
+  _ = report(edit stuck, 4.0)
+  stuck.set_length(10_000)
+  expect stuck.next_step() fails Stuck { position: 0, ticks: 100, .. }
+
+  var finished = Controller(0, 100, usual)
+  _ = report(edit finished, 0.0)
+  finished.set_length(10_000)
+  expect finished.next_step() is none
+}
+
+test "a restart takes a tenth of a length that was set, and still no more than first_step" {
+  (ticks, length) = each((10_000, 100), (500, 50))
+  var run = if each(false, true) { started() } else { Controller(0, 100_000, usual) }
+  run.set_length(ticks)
+  run.add_discontinuity(run.position())
+  expect next_steps(run, 1) == [(length, :restart)]
+}
+
+// An error in eighths of the tolerance, so some pass and some don't.
+type Eighths = Int where 0 <= it <= 10
+
+test "after a length is set, a run goes on like a new one that starts with it and has its stops" (
+  earlier: List<Eighths?>,
+  ticks: u16,
+  stops: List<u16>,
+  later: List<Eighths>,
+  filter: Filter,
+) {
+  settings = Settings { ..usual, first_step: 10_000, safety: each(0.3, 0.8), filter }
+  var run = Controller(0, 1 << 40, settings)
+  for eighths in earlier {
+    verdict = if eighths is some(n) {
+      report(edit run, F64(n) / 8.0)
+    } else {
+      run.report_not_converged(offer(run))
+    }
+
+    if verdict is :stuck(_) { return }
+  }
+
+  _ = report(edit run, 0.5)
+  var twin =
+    Controller(run.position(), run.end(), Settings { ..settings, first_step: Int(ticks) + 1 })
+  for stop in stops {
+    run.add_stop(run.position() + Int(stop))
+    twin.add_stop(twin.position() + Int(stop))
+  }
+
+  run.set_length(Int(ticks) + 1)
+  for eighths in later {
+    step = offer(run)
+    expected = offer(twin)
+    expect step.to == expected.to and step.ends_at_stop == expected.ends_at_stop
+    expect step.limit == if expected.limit is :first_step { :chosen } else { expected.limit }
+    verdict = report(edit run, F64(eighths) / 8.0)
+    expect verdict == report(edit twin, F64(eighths) / 8.0)
+    if verdict is :stuck(_) { break }
+  }
+}
