@@ -53,6 +53,17 @@ type Brake { steps: Size, growth: F64, reason: Limit }
 
 const no_brake = Brake { steps: 0, growth: 1.0, reason: :growth }
 
+// Bounds a length that the caller sets. That's max_step, except that until a step is accepted, a
+// retry has to stay shorter than the rejected step, and the step from a discontinuity has to stay
+// short.
+pub data Ceiling {
+  ticks: Int,
+  instead: Int,  // The length that's allowed if the caller asks for more.
+  reason: Limit,
+}
+
+fn Ceiling.at(ticks: Int, reason: Limit) -> Ceiling { Ceiling { ticks, instead: ticks, reason } }
+
 pub type Pace {
   pub readonly settings: Settings,
   pub readonly longest: Int,
@@ -67,20 +78,26 @@ pub type Pace {
   is_doubling: Bool,  // Since then, errors that passed have asked for less than `lowest`.
   history: History,
   brake: Brake,
+  pub readonly ceiling: Ceiling,
   // Since the start or a restart, no step has been accepted, and no length has been set that's too
   // long to restart with.
   pub readonly is_fresh: Bool,
 }
-  claim 1 <= @settings.min_step <= @lowest <= @longest <= @settings.max_step
+  claim 1 <= @settings.min_step <= @lowest <= @longest <= @ceiling.ticks <= @settings.max_step
+  claim @settings.min_step <= @ceiling.instead <= @ceiling.ticks
   claim @longest <= 10 * @lowest
-  // This is why a restart can leave a fresh run alone.
+  // This is why a restart can leave a fresh run's length alone.
   claim if @is_fresh { @longest <= max(@settings.first_step, @settings.min_step) }
   // Only the controller knows of stops and events.
   claim @limit is not :stop | :event and @brake.reason is not :stop | :event
+  claim @ceiling.reason is not :stop | :event
 
-// Whether this component is named as the limit, or could be later because of the brake.
+// Whether this component is named as the limit, or could be later because of the brake or the
+// ceiling.
 pub spec fn Pace.suspects(self, component: Size) -> Bool {
-  @limit == :component(component) or @brake.reason == :component(component)
+  @limit == :component(component)
+    or @brake.reason == :component(component)
+    or @ceiling.reason == :component(component)
 }
 
 pub fn Pace.new(settings: Settings) -> Pace {
@@ -92,14 +109,22 @@ pub fn Pace.new(settings: Settings) -> Pace {
 
   longest = settings.first_step.clamp(settings.min_step, settings.max_step)
   limit: Limit = if settings.first_step > longest { :max_step } else { :first_step }
-  Pace.starting_at(settings, longest, limit, is_fresh: true)
+  ceiling = Ceiling.at(settings.max_step, :max_step)
+  Pace.starting_at(settings, longest, limit, ceiling, is_fresh: true)
 }
 
 // A pace that has learned nothing from any step.
-fn Pace.starting_at(settings: Settings, longest: Int, limit: Limit, is_fresh: Bool) -> Pace {
-  proved require 1 <= settings.min_step <= longest <= settings.max_step
+fn Pace.starting_at(
+  settings: Settings,
+  longest: Int,
+  limit: Limit,
+  ceiling: Ceiling,
+  is_fresh: Bool,
+) -> Pace {
+  proved require 1 <= settings.min_step <= longest <= ceiling.ticks <= settings.max_step
+  proved require settings.min_step <= ceiling.instead <= ceiling.ticks
   proved require not is_fresh or longest <= max(settings.first_step, settings.min_step)
-  proved require limit is not :stop | :event
+  proved require limit is not :stop | :event, ceiling.reason is not :stop | :event
 
   Pace {
     settings,
@@ -110,6 +135,7 @@ fn Pace.starting_at(settings: Settings, longest: Int, limit: Limit, is_fresh: Bo
     is_doubling: false,
     history: History.new(),
     brake: no_brake,
+    ceiling,
     is_fresh,
   }
 }
@@ -125,6 +151,7 @@ pub fn Pace.note_accepted(edit self, ticks: Int, worst: Reading) {
   }
 
   @is_fresh = false
+  @ceiling = Ceiling.at(@settings.max_step, :max_step)
 
   // The error of a step that a stop cut this short may be all rounding noise, and scaling that up
   // to the full length would make the run crawl.
@@ -197,6 +224,10 @@ pub fn Pace.note_rejected(edit self, ticks: Int, cause: Cause) {
 
   @is_doubling = false
   @aim_for(F64(ticks) * fraction, @settings.min_step, ticks - 1)
+
+  // A caller who asks for too much gets the usual retry. With the longest that's possible, one who
+  // kept on asking would be rejected once for each tick.
+  @ceiling = Ceiling { ticks: ticks - 1, instead: @longest, reason: @limit }
 }
 
 // Forgets what the errors have shown, and goes on with a fraction of the length that was allowed.
@@ -206,25 +237,32 @@ pub fn Pace.restart(edit self) {
   claim @longest <= old @longest
   claim @is_fresh
   claim if old @is_fresh {
-    identical(self, old self)
+    identical(self, Pace { ..old self, ceiling: @ceiling })
   } else {
     @longest == max(min(old @longest / 10, @settings.first_step), @settings.min_step)
       and @limit is :restart
   }
 
   // Several events at one tick are one discontinuity.
-  if @is_fresh { return }
+  if not @is_fresh {
+    longest = max(min(@longest / restart_divisor, @settings.first_step), @settings.min_step)
+    self = Pace.starting_at(@settings, longest, :restart, @ceiling, is_fresh: true)
+  }
 
-  longest = max(min(@longest / restart_divisor, @settings.first_step), @settings.min_step)
-  self = Pace.starting_at(@settings, longest, :restart, is_fresh: true)
+  cautious = max(@settings.first_step, @settings.min_step)
+  if cautious < @ceiling.ticks { @ceiling = Ceiling.at(cautious, :restart) }
 }
 
 // Forgets what the errors have shown, and goes on with the caller's length.
 pub fn Pace.set_length(edit self, ticks: Int) {
-  longest = ticks.clamp(@settings.min_step, @settings.max_step)
-  limit: Limit = if ticks > longest { :max_step } else { :chosen }
+  (longest, limit) = if ticks > @ceiling.ticks {
+    (@ceiling.instead, @ceiling.reason)
+  } else {
+    (max(ticks, @settings.min_step), Limit.chosen)
+  }
+
   is_fresh = @is_fresh and longest <= max(@settings.first_step, @settings.min_step)
-  self = Pace.starting_at(@settings, longest, limit, is_fresh)
+  self = Pace.starting_at(@settings, longest, limit, @ceiling, is_fresh)
 }
 
 // The length that would have met the tolerance with the margin that `safety` asks for. It's
@@ -235,7 +273,7 @@ fn Pace.ideal_length(self, ticks: Int, worst: Reading) -> F64 {
 
 // Later errors that pass can't cut the length to under `at_least` either.
 fn Pace.aim_for(edit self, length: F64, at_least: Int, at_most: Int) {
-  proved require @settings.min_step <= at_least <= at_most <= @settings.max_step
+  proved require @settings.min_step <= at_least <= at_most <= @ceiling.ticks
   proved require not @is_fresh or at_most <= @longest
 
   claim identical(@settings, old @settings)

@@ -206,7 +206,7 @@ pub fn Controller.add_discontinuity(edit self, tick: Int) fails Misuse {
   if tick > @course.position {
     @add_ahead(tick, :discontinuity)
   } else {
-    if not @pace.is_fresh { @search = none }  // A restart does nothing to a fresh run.
+    if not @pace.is_fresh { @search = none }  // A fresh run keeps its length.
     @pace.restart()
   }
 }
@@ -219,7 +219,8 @@ fn Controller.add_ahead(edit self, tick: Int, kind: StopKind) {
 }
 
 // Sets the allowed length, within min_step and max_step, and forgets the errors so far. Later
-// errors go on from there. It's refused during a search for an event.
+// errors go on from there. A retry is still shorter than the rejected step, and the step from a
+// discontinuity is still held to first_step. It's refused during a search for an event.
 pub fn Controller.set_length(edit self, ticks: Int) fails Misuse {
   if ticks < 1 { fail :bad_length }
   if @search is not none { fail :search_in_progress }

@@ -165,6 +165,108 @@ test "a restart takes a tenth of a length that was set, and still no more than f
   expect next_steps(run, 1) == [(length, :restart)]
 }
 
+test "a retry is still strictly shorter, whatever length is set" {
+  (ticks, length, limit) = each(
+    (499, 498, Limit.chosen),  // It's evened out.
+    (500, 200, Limit.component(0)),
+    (1_000_000, 200, Limit.component(0)),
+  )
+  var run = started()
+  rejected = offer(run)
+  _ = run.judge(rejected, [4.0], [1.0])
+  if each(false, true) { run.set_length(7) }
+  run.set_length(ticks)
+  expect run.judge(rejected, [0.0], [1.0]) fails :stale_step
+  expect next_steps(run, 1) == [(length, limit)]
+}
+
+test "a length that's too long for a retry still ends the hold on growth" {
+  var run = Controller(0, 100_000, usual)
+  _ = run.report_not_converged(offer(run))
+  run.set_length(1000)
+  expect next_steps(run, 2) == [(25, :not_converged), (125, :growth)]
+}
+
+test "a restart doesn't let a retry be as long as the rejected step" {
+  var run = started()
+  run.set_length(50)
+  _ = report(edit run, 4.0)
+  run.add_discontinuity(run.position())
+  run.set_length(each(50, 100, 10_000))
+  expect next_steps(run, 1) == [(20, :component(0))]
+}
+
+test "a caller who sets the rejected length again and again isn't cut by a tick at a time" {
+  var run = started(), tried = List<Int>()
+  while not run.is_stuck() {
+    run.set_length(1000)
+    tried.push(offer(run).ticks())
+    _ = run.report_not_converged(offer(run))
+  }
+
+  expect tried == [999, 249, 62, 15, 3, 1]
+}
+
+// A run that's on a discontinuity, which it came by in one of four ways.
+fn on_discontinuity(way: Int) -> Controller {
+  var run = Controller(0, 100_000, usual)
+  match way {
+    0 => run.add_discontinuity(0)
+    1 => {
+      run.add_discontinuity(100)
+      _ = report(edit run, 0.0)
+    }
+    2 => {
+      _ = report(edit run, 0.0)
+      run.add_discontinuity(100)
+    }
+    else => while run.position() == 0 {
+      step = offer(run)
+      signal = Signal { before: -100.0, after: F64(step.to - 100), restarts: true }
+      _ = run.judge_with_signals(step, [0.0], [1.0], [signal])
+    }
+  }
+
+  run
+}
+
+test "the step after a discontinuity is still held to first_step, and the one after that isn't" {
+  (ticks, length, limit) = each(
+    (7, 7, Limit.chosen),
+    (100, 100, Limit.chosen),
+    (101, 100, Limit.restart),
+    (1_000_000, 100, Limit.restart),
+  )
+  var run = on_discontinuity(each(0..4))
+  run.set_length(ticks)
+  if each(false, true) { run.add_discontinuity(run.position()) }  // It's the same one.
+  expect next_steps(run, 1) == [(length, limit)]
+
+  _ = report(edit run, 0.0)
+  run.set_length(20_000)
+  expect offer(run).ticks() > 19_000 and offer(run).limit == :chosen
+}
+
+test "on a discontinuity, min_step and max_step still bound a length that's set" {
+  (settings, length, limit) = each(
+    (Settings { ..usual, min_step: 250 }, 250, Limit.restart),
+    (Settings { ..usual, max_step: 50 }, 50, Limit.max_step),
+  )
+  var run = Controller(0, 100_000, settings)
+  run.add_discontinuity(0)
+  run.set_length(10_000)
+  expect next_steps(run, 1) == [(length, limit)]
+}
+
+test "a restart at the start ends a search in a step that was set too long for it" {
+  var run = Controller(0, 100_000, usual)
+  run.set_length(4000)
+  signals = [Signal { before: -1.0, after: 1.0 }]
+  expect run.judge_with_signals(offer(run), [0.0], [1.0], signals) is :set_aside
+  run.add_discontinuity(0)
+  expect next_steps(run, 1) == [(100, :restart)]
+}
+
 // An error in eighths of the tolerance, so some pass and some don't.
 type Eighths = Int where 0 <= it <= 10
 

@@ -4,7 +4,7 @@ import stepsize { Controller, Filter, Settings, Step }
 
 type Offset = Int where 0 <= it <= 300
 type Error = small(u8) | any(F64) | nan | infinite
-type Event = error(Error) | not_converged | stop(Offset) | discontinuity(Offset)
+type Event = error(Error) | not_converged | stop(Offset) | discontinuity(Offset) | length(Offset)
 
 fn value(error: Error) -> F64 {
   match error {
@@ -38,12 +38,14 @@ test "a run keeps the rules whatever happens" (
 
   var run = Controller(start, end, settings)
   var position = start, stops: List<Int> = [end], rejected: Int? = none
+  var discontinuities = List<Int>()
   for event in events {
     step = run.next_step() else break
     expect step.from == position and 1 <= step.ticks() <= max_step
     expect not stops.any(stop => step.from < stop < step.to)
     expect step.ends_at_stop == stops.has(step.to)
     if rejected is some(ticks) { expect step.ticks() < ticks }
+    if discontinuities.has(position) { expect step.ticks() <= max(settings.first_step, min_step) }
 
     (verdict, is_good) = match event {
       :error(error) =>
@@ -53,6 +55,11 @@ test "a run keeps the rules whatever happens" (
         tick = position + offset * scale
         if event is :stop(_) { run.add_stop(tick) } else { run.add_discontinuity(tick) }
         stops.push(tick)
+        if event is :discontinuity(_) { discontinuities.push(tick) }
+        continue
+      }
+      :length(offset) => {
+        run.set_length(offset * scale + 1)
         continue
       }
     }
@@ -68,7 +75,7 @@ test "a run keeps the rules whatever happens" (
 
 // With so few ticks, a new stop often falls inside the held step, at its end or just after it.
 type Near = Int where 0 <= it <= 25
-type Call = ask | pass | reject | stop(Near) | discontinuity(Near)
+type Call = ask | pass | reject | stop(Near) | discontinuity(Near) | length(Near)
 
 test "a step that's held keeps the rules, or is refused and changes nothing" (calls: List<Call>) {
   var run = Controller(0, 200, Settings { error_order: 1.0, first_step: 10, max_step: 12 })
@@ -86,6 +93,7 @@ test "a step that's held keeps the rules, or is refused and changes nothing" (ca
         if call is :stop(_) { run.add_stop(tick) } else { run.add_discontinuity(tick) }
         stops.push(tick)
       }
+      :length(ticks) => run.set_length(ticks + 1)
       :pass | :reject => {
         verdict = run.judge(held, [if call is :pass { 0.5 } else { 1.5 }], [1.0]) catch misuse {
           expect misuse == :stale_step and held != offered and run.next_step() == offered
