@@ -64,6 +64,12 @@ pub data Ceiling {
 
 fn Ceiling.at(ticks: Int, reason: Limit) -> Ceiling { Ceiling { ticks, instead: ticks, reason } }
 
+spec fn Ceiling.suits(self, settings: Settings) -> Bool {
+  settings.min_step <= @instead <= @ticks
+    and @reason is not :stop | :event
+    and if @ticks == settings.max_step { @instead == @ticks and @reason is :max_step }
+}
+
 pub type Pace {
   pub readonly settings: Settings,
   pub readonly longest: Int,
@@ -84,13 +90,12 @@ pub type Pace {
   pub readonly is_fresh: Bool,
 }
   claim 1 <= @settings.min_step <= @lowest <= @longest <= @ceiling.ticks <= @settings.max_step
-  claim @settings.min_step <= @ceiling.instead <= @ceiling.ticks
+  claim @ceiling.suits(@settings)
   claim @longest <= 10 * @lowest
   // This is why a restart can leave a fresh run's length alone.
   claim if @is_fresh { @longest <= max(@settings.first_step, @settings.min_step) }
   // Only the controller knows of stops and events.
   claim @limit is not :stop | :event and @brake.reason is not :stop | :event
-  claim @ceiling.reason is not :stop | :event
 
 // Whether this component is named as the limit, or could be later because of the brake or the
 // ceiling.
@@ -100,11 +105,22 @@ pub spec fn Pace.suspects(self, component: Size) -> Bool {
     or @ceiling.reason == :component(component)
 }
 
+// No error is remembered, the length isn't doubling, nothing holds its growth back, and the tenth
+// is counted from where it is.
+pub spec fn Pace.has_forgotten(self) -> Bool {
+  identical(@history, History.new())
+    and not @is_doubling
+    and @brake.steps == 0
+    and identical(@wanted, F64(@longest))
+    and @lowest == max(@longest.ceil_div(10), @settings.min_step)
+}
+
 pub fn Pace.new(settings: Settings) -> Pace {
   proved require 1 <= settings.min_step <= settings.max_step
 
   claim identical(result.settings, settings)
   claim result.is_fresh
+  claim identical(result.ceiling, Ceiling.at(settings.max_step, :max_step))
   claim every component: Size { not result.suspects(component) }
 
   longest = settings.first_step.clamp(settings.min_step, settings.max_step)
@@ -122,9 +138,9 @@ fn Pace.starting_at(
   is_fresh: Bool,
 ) -> Pace {
   proved require 1 <= settings.min_step <= longest <= ceiling.ticks <= settings.max_step
-  proved require settings.min_step <= ceiling.instead <= ceiling.ticks
+  proved require ceiling.suits(settings)
   proved require not is_fresh or longest <= max(settings.first_step, settings.min_step)
-  proved require limit is not :stop | :event, ceiling.reason is not :stop | :event
+  proved require limit is not :stop | :event
 
   Pace {
     settings,
@@ -143,6 +159,7 @@ fn Pace.starting_at(
 pub fn Pace.note_accepted(edit self, ticks: Int, worst: Reading) {
   claim identical(@settings, old @settings)
   claim not @is_fresh
+  claim identical(@ceiling, Ceiling.at(@settings.max_step, :max_step))
   claim @lowest >= old @lowest
   claim every component: Size {
     if @suspects(component) {
@@ -195,7 +212,7 @@ pub fn Pace.note_rejected(edit self, ticks: Int, cause: Cause) {
   proved require @settings.min_step < ticks <= @longest
 
   claim identical(@settings, old @settings)
-  claim @longest < ticks
+  claim @longest < ticks and @ceiling.ticks == ticks - 1
   claim @is_fresh == old @is_fresh
   claim every component: Size { @suspects(component) == blames(cause, component) }
 
@@ -235,6 +252,7 @@ pub fn Pace.note_rejected(edit self, ticks: Int, cause: Cause) {
 pub fn Pace.restart(edit self) {
   claim identical(@settings, old @settings)
   claim @longest <= old @longest
+  claim @ceiling.ticks == min(old @ceiling.ticks, max(@settings.first_step, @settings.min_step))
   claim @is_fresh
   claim if old @is_fresh {
     identical(self, Pace { ..old self, ceiling: @ceiling })

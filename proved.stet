@@ -11,6 +11,7 @@ pub type Action =
   | not_converged(Step)
   | add_stop(Int)
   | add_discontinuity(Int)
+  | set_length(Int)
 
 spec fn passes_in(action: Action, component: Size) -> Bool {
   action is :judge(_, errors, _) | :judge_with_signals(_, errors, _, _) and component < errors.size
@@ -22,6 +23,8 @@ fn act(edit run: Controller, action: Action) -> Step? {
     (old run).fits(step)
       and step.to == run.position()
       and run.covered() == old run.covered() + step.ticks()
+  } else if action is :set_length(_) {
+    run.is_unmoved(old run)
   } else {
     run.stays_put(old run)
   }
@@ -58,6 +61,7 @@ fn act(edit run: Controller, action: Action) -> Step? {
       :not_converged(step) => _ = run.report_not_converged(step)
       :add_stop(tick) => run.add_stop(tick)
       :add_discontinuity(tick) => run.add_discontinuity(tick)
+      :set_length(ticks) => run.set_length(ticks)
     }
   } catch _ {}
 
@@ -104,8 +108,8 @@ pub fn accepted_steps(edit run: Controller, actions: [Action]) -> List<Step> {
 }
 
 // After a step is rejected for any cause, the run is stuck, or else every step that it offers or
-// accepts is shorter, until one is accepted. That holds whatever stops and restarts come in
-// between.
+// accepts is shorter, until one is accepted. That holds whatever stops, restarts and lengths
+// come in between.
 pub fn retry_is_shorter(edit run: Controller, rejection: Action, actions: [Action]) -> Bool {
   claim if succeeds { result }
 
@@ -116,13 +120,13 @@ pub fn retry_is_shorter(edit run: Controller, rejection: Action, actions: [Actio
       run.judge_with_signals(step, errors, tolerances, signals) is :accepted(_, _) | :set_aside,
     )
     :not_converged(step) => (step, run.report_not_converged(step) is :accepted(_))
-    :add_stop(_) | :add_discontinuity(_) => return true
+    :add_stop(_) | :add_discontinuity(_) | :set_length(_) => return true
   }
 
   if has_passed or run.is_stuck() { return true }
   for action in actions {
-    // Only an accepted step can raise the allowed length again.
-    invariant run.longest() < rejected.ticks() and run.position() == rejected.from < run.end()
+    // Only an accepted step can raise the ceiling again.
+    invariant run.ceiling() < rejected.ticks() and run.position() == rejected.from < run.end()
 
     if act(edit run, action) is some(retry) { return is_shorter(retry, rejected) }
   }
@@ -135,10 +139,10 @@ fn is_shorter(retry: Step, rejected: Step) -> Bool {
   retry.from == rejected.from and retry.to < rejected.to
 }
 
-// Makes calls for as long as no step is rejected, no event restarts the run, and it doesn't pass
-// `until`. If it has no discontinuity up to there, it's left with at least a tenth of the length
-// that it allowed at first. It may begin in any state, so that's a tenth of the most since the last
-// rejection or restart.
+// Makes calls for as long as no step is rejected, no length is set, no event restarts the run, and
+// it doesn't pass `until`. If it has no discontinuity up to there, it's left with at least a tenth
+// of the length that it allowed at first. It may begin in any state, so that's a tenth of the most
+// since the last rejection, restart or length that was set.
 pub fn pass_steps(edit run: Controller, until: Int, actions: [Action]) {
   spec is_smooth = every tick: Int {
     if (old run).is_discontinuity(tick) { tick > until }
@@ -175,12 +179,23 @@ pub fn pass_steps(edit run: Controller, until: Int, actions: [Action]) {
 
           run = trial
         }
-        :not_converged(_) => return
+        :not_converged(_) | :set_length(_) => return
         :add_stop(tick) => run.add_stop(tick)
         :add_discontinuity(tick) => if tick > until { run.add_discontinuity(tick) } else { return }
       }
     } catch _ {}
   }
+}
+
+// Sets a length while a step is held, and returns whether that step is then refused. That's so
+// exactly if it's longer than the new length.
+pub fn is_stale_after_setting(edit run: Controller, held: Step, ticks: Int) -> Bool {
+  claim if succeeds and (old run).fits(held) { result == (held.ticks() > run.longest()) }
+
+  run.set_length(ticks)
+  var trial = copy run
+  _ = trial.judge(held, [0.0], [1.0]) catch _ { return true }
+  false
 }
 
 // Adds a discontinuity, and returns the accepted steps from then on. Whatever comes in between, the
@@ -306,6 +321,7 @@ fn judged(edit run: Controller, action: Action) -> Judged? {
       }
       :add_stop(tick) => run.add_stop(tick)
       :add_discontinuity(tick) => run.add_discontinuity(tick)
+      :set_length(ticks) => run.set_length(ticks)
     }
   } catch _ {}
 

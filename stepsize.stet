@@ -129,6 +129,7 @@ pub fn Controller.new(start: Int, end: Int, settings: Settings) -> Controller fa
   }
 
   claim if succeeds { result.covered() == 0 and not result.is_searching() }
+  claim if succeeds { result.ceiling() == settings.max_step }
   claim if succeeds {
     result.min_step() == settings.min_step
       and result.max_step() == settings.max_step
@@ -194,7 +195,12 @@ pub fn Controller.add_discontinuity(edit self, tick: Int) fails Misuse {
       == ((old self).is_discontinuity(other) or (other == tick and tick > @position()))
   }
 
-  claim if tick == @position() { @is_cautious() } else { @keeps_length(old self) }
+  claim if tick == @position() {
+    @is_cautious() and @ceiling() == min(old @ceiling(), max(@first_step(), @min_step()))
+  } else {
+    @keeps_length(old self)
+  }
+
   claim if (old self).is_inside_search(tick)
       or (tick == @position() and not (old self).is_fresh()) {
     not @is_searching()
@@ -222,6 +228,23 @@ fn Controller.add_ahead(edit self, tick: Int, kind: StopKind) {
 // errors go on from there. A retry is still shorter than the rejected step, and the step from a
 // discontinuity is still held to first_step. It's refused during a search for an event.
 pub fn Controller.set_length(edit self, ticks: Int) fails Misuse {
+  claim fails == (ticks < 1 or (old self).is_searching())
+  claim if fails { identical(self, old self) } else { @pace.has_forgotten() }
+
+  // Only the length changes, and what has been learned about it.
+  claim identical(self, Controller { ..old self, pace: @pace })
+  claim identical(@pace.settings, old @pace.settings) and @ceiling() == old @ceiling()
+  claim every component: Size {
+    if @suspects(component) { (old self).suspects(component) }
+  }
+
+  // It's the length that was asked for, unless a rejection or a discontinuity rules that out.
+  claim @longest() <= @ceiling() <= @max_step()
+  claim if succeeds and min(ticks, @max_step()) <= @ceiling() {
+    @longest() == ticks.clamp(@min_step(), @max_step())
+      and if ticks > @max_step() { @pace.limit is :max_step } else { @pace.limit is :chosen }
+  }
+
   if ticks < 1 { fail :bad_length }
   if @search is not none { fail :search_in_progress }
   @pace.set_length(ticks)
@@ -477,8 +500,10 @@ pub spec fn Controller.is_stop(self, tick: Int) -> Bool { @course.is_stop(tick) 
 // Whether a discontinuity has been added at this tick, and the run hasn't got to it yet.
 pub spec fn Controller.is_discontinuity(self, tick: Int) -> Bool { @course.is_discontinuity(tick) }
 
-// The run allows no longer a step than it did at its start.
-pub spec fn Controller.is_cautious(self) -> Bool { @longest() <= max(@first_step(), @min_step()) }
+// The run allows no longer a step than it did at its start, whatever length is set.
+pub spec fn Controller.is_cautious(self) -> Bool {
+  @longest() <= @ceiling() <= max(@first_step(), @min_step())
+}
 
 // Whether a step's limit could name this component before another verdict has.
 pub spec fn Controller.suspects(self, component: Size) -> Bool { @pace.suspects(component) }
@@ -496,6 +521,10 @@ pub spec fn Controller.longest(self) -> Int { @pace.longest }
 // Short of a rejection, a restart or a length that's set, `longest` never falls under this, which
 // is a tenth of it or more.
 pub spec fn Controller.lowest(self) -> Int { @pace.lowest }
+
+// Until a step is accepted, `longest` is never over this, whatever length is set. It's max_step,
+// unless a step from this position was rejected or the run is on a discontinuity.
+pub spec fn Controller.ceiling(self) -> Int { @pace.ceiling.ticks }
 
 pub spec fn Controller.first_step(self) -> Int { @pace.settings.first_step }
 
@@ -542,15 +571,20 @@ pub spec fn Controller.has_same_bounds(self, before: Controller) -> Bool {
 }
 
 pub spec fn Controller.keeps_length(self, before: Controller) -> Bool {
-  @longest() == before.longest() and @lowest() == before.lowest()
+  @longest() == before.longest() and @lowest() == before.lowest() and @ceiling() == before.ceiling()
 }
 
-// The run hasn't moved, and allows no longer a step than it did.
-pub spec fn Controller.stays_put(self, before: Controller) -> Bool {
+// The run hasn't moved, and no longer a length can be set than before.
+pub spec fn Controller.is_unmoved(self, before: Controller) -> Bool {
   @position() == before.position()
     and @covered() == before.covered()
     and @has_same_bounds(before)
-    and @longest() <= before.longest()
+    and @ceiling() <= before.ceiling()
+}
+
+// Nor does it allow a longer step than it did.
+pub spec fn Controller.stays_put(self, before: Controller) -> Bool {
+  @is_unmoved(before) and @longest() <= before.longest()
 }
 
 // What adding a stop does to the run.
@@ -589,11 +623,11 @@ pub spec fn Controller.follows(
       :accepted(_) => @position() == step.to
         and @covered() == before.covered() + step.ticks()
         and if must_restart or before.is_discontinuity(step.to) {
-          @is_cautious()
+          @is_cautious() and @ceiling() == min(@max_step(), max(@first_step(), @min_step()))
         } else {
-          @lowest() >= before.lowest()
+          @lowest() >= before.lowest() and @ceiling() == @max_step()
         }
-      :rejected(_) => @stays_put(before) and @longest() < step.ticks()
+      :rejected(_) => @stays_put(before) and @longest() <= @ceiling() == step.ticks() - 1
       :stuck(_) => @stays_put(before) and step.ticks() <= before.min_step()
     }
 }
