@@ -36,16 +36,30 @@ It prints `y = 0.3679 at tick 1000000` and `y = 0.1353 at tick 2000000`. demo/ma
 | `report_not_converged(step)` | Rejects a step whose solver failed. |
 | `add_stop(tick)` | Makes the run land on that tick. Add stops at any time, in any order. |
 | `add_discontinuity(tick)` | The same, and the run restarts there with a short step. Pass `position()` to restart now. |
+| `set_length(ticks)` | Sets the allowed length, when you know better than the errors. |
 | `position()`, `covered()`, `end()`, `is_stuck()` | Say where the run is. |
 | `tolerance(absolute, relative, before, after)` | Works out the usual mixed tolerance for one component. |
 
-A step has `from`, `to`, `ticks()`, `ends_at_stop` and `limit`, which says what keeps it from being longer. That's `:component(i)`, where i is an index into your errors, or else `:not_converged`, `:first_step`, `:restart`, `:growth`, `:max_step`, `:stop` or `:event`. The index may come from several steps back, so check it if your number of components can shrink.
+A step has `from`, `to`, `ticks()`, `ends_at_stop` and `limit`, which says what keeps it from being longer. That's `:component(i)`, where i is an index into your errors, or else `:not_converged`, `:first_step`, `:restart`, `:chosen`, `:growth`, `:max_step`, `:stop` or `:event`. The index may come from several steps back, so check it if your number of components can shrink.
 
 If you add a stop inside a step that you hold, at its end or less than a step after it, ask for the next step again, since the old one would be refused as `:stale_step`. For a stop at its end, the new step covers the same ticks, so you can reuse your trial.
 
 A restart allows a tenth of the length that would have been allowed without it, or `first_step` if that's less, and never less than `min_step`. The stops ahead and the end play no part in that. The step is then evened out like any other.
 
 A call with bad arguments fails with a `Misuse`, and changes nothing.
+
+## Setting the length
+If your solver switches to a method that can take much longer steps, or needs shorter ones, call `set_length(ticks)`. It works before the first step too. The length is brought within `min_step` and `max_step`, and `max_growth` doesn't bound it. The next step is evened out as usual, and its limit is `:chosen`, or `:max_step` if you asked for more than that, or `:stop`.
+
+The errors so far are forgotten, and so is any doubling or hold on growth. Later errors then choose the length as usual. A step that you hold is stale if it's longer than the new length, and otherwise you can still judge it.
+
+Two rules still come first, until a step is accepted:
+- A retry is strictly shorter than the step that was rejected. If you ask for that step's length or more, you get the usual retry, and its limit is the rejection's cause.
+- The step from a discontinuity, or from an event that restarts the run, is no longer than `first_step`, or `min_step` if that's more. If you ask for more, you get that much, and its limit is `:restart`.
+
+Your length isn't kept for later, so in those cases set it once that step is accepted.
+
+A length under 1 is refused, and so is any length during a search for an event. A stuck or finished run stays so.
 
 ## Events
 If you don't know an event's tick, give the controller a signal that passes through zero there. This ball drops from ten metres:
@@ -87,13 +101,15 @@ A trial that passes and crosses is `:set_aside`, unless it's one tick long. The 
 
 Counting the first and the last, a search takes at most 2b + 4 trials, where b is the number of binary digits in the first one's length. A smooth signal takes about a dozen or fewer. It takes more if your ticks are so fine that its value, as a float, stays the same for many of them.
 
-During a search, `judge` is refused, and so is another number of signals. A rejection ends the search. So does a restart that takes effect, or a stop or discontinuity that you add strictly inside the shortest trial that crossed, and the trial that you hold is then stale.
+During a search, `judge` and `set_length` are refused, and so is another number of signals. A rejection ends the search. So does a restart that takes effect, or a stop or discontinuity that you add strictly inside the shortest trial that crossed, and the trial that you hold is then stale.
 
 The search has its limits:
 - A signal that crosses and returns within one step is missed. Set `max_step` under the shortest time between crossings.
 - Of several crossings by one signal in one step, a later one may be found.
 - A signal that starts a step at zero neither rises nor falls in it.
 - A trial of `min_step` or less that's rejected gets the run stuck, like any other step. So your solver has to cope with steps as short as one tick.
+
+**Events can pile up.** A ball that loses speed at each bounce bounces ever more often, and the controller finds every bounce. If you let the one above run for 13 seconds, it bounces over 16,000 times, and is still going. It's up to you to bring it to rest, for example by holding it on the floor and no longer watching its signal once its speed is small.
 
 ## Settings
 | Setting | Default | Meaning |
@@ -111,21 +127,23 @@ Choose a tick that's much shorter than any step you expect. A run can be 2^63 - 
 ## Errors that have a floor
 Some estimates never fall below a floor, such as one that counts in a solver's residual. They can pass and still ask for a shorter step every time, and the errors alone can't tell that from a problem that's getting harder.
 
-So an accepted step never cuts the allowed length to under a tenth of the most that it has been since the start, the last rejection or the last restart, or to under `min_step`. One that would doubles it instead, and so does each accepted step after it, until a step is rejected or the run restarts. Then the errors choose the length again. `max_step`, `max_growth` and the holds on growth after a rejection still bound the doubling. Such a run isn't called stuck.
+So an accepted step never cuts the allowed length to under a tenth of the most that it has been since the start, the last rejection, the last restart or the last length that you set, or to under `min_step`. One that would doubles it instead, and so does each accepted step after it, until a step is rejected, the run restarts or you set a length. Then the errors choose the length again. `max_step`, `max_growth` and the holds on growth after a rejection still bound the doubling. Such a run isn't called stuck.
 
 The rule has its limits. A problem that really gets harder may pay one more rejection for each tenfold fall in length. A floor that asks for about the same length again starts no doubling, so it can keep a short step short. If your errors have a floor, you do better to raise `safety` or the tolerance, until the floor is well under `safety` to the power `error_order`, times the tolerance.
 
 ## What's proved
-For any errors, tolerances, signals and order of calls, including a step that you held while adding stops:
+For any errors, tolerances, signals and order of calls, including a step that you held while adding stops or setting lengths:
 - A step that's judged is accepted or set aside exactly when every error is finite and within its tolerance. One that didn't converge is never accepted. A step that was just offered is never refused as stale.
 - After a rejection for any cause, the run is stuck, or every step is strictly shorter until one is accepted.
-- Between rejections and restarts, the allowed length never falls under a tenth of what it was at any earlier point. A step can be shorter than is allowed, since it's evened out.
+- Between rejections, restarts and lengths that you set, the allowed length never falls under a tenth of what it was at any earlier point. A step can be shorter than is allowed, since it's evened out.
 - Accepted steps add up exactly to the distance covered.
 - No step that's offered or accepted jumps over a stop or the end, or is longer than `max_step`. Its `ends_at_stop` is true exactly when it lands on one.
 - If such a step doesn't land on the next stop, and its limit isn't `:event`, it leaves at least its own length, less one tick, before it. A stop that you add after a step was accepted can be any distance on.
 - Outside a search, a step that's offered is an equal share of the way to the next stop, in as few steps as the allowed length permits. Unless it lands there, it's over half of `min_step`.
 - A discontinuity stays one until it's reached, even if you add a plain stop there. The step after it is no longer than `first_step`, or `min_step` if that's more.
 - When an accepted step lands on a discontinuity, the restart allows exactly a tenth of the length that would have been allowed without it, rounded down, or `first_step` if that's less, and never less than `min_step`. Adding a later stop beforehand doesn't change that length.
+- `set_length` is refused exactly for a length under 1, or during a search. It never moves the run, loses a stop, changes a setting or frees a stuck run. It clears the memory of errors, the doubling and any hold on growth.
+- The allowed length is then the one that you set, within `min_step` and `max_step`, unless that's too long for a retry or for the step from a discontinuity. A step that you could have judged is then refused exactly if it's longer than the allowed length.
 - A step that crosses is only accepted if it's one tick long, or the trial one tick shorter in the same search didn't cross. An acceptance lists exactly the signals that crossed, in order, with their directions.
 - Only a trial that crosses starts a search, and a search is over within 2b + 4 trials. It also ends on a rejection, a restart that takes effect or a stop strictly inside the shortest trial that crossed, and other stops leave it as it was.
 - A trial that's set aside changes nothing but the search. After an event, the run has the position, stops, allowed length and memory of errors that it would have had after the same step to a stop, or to a discontinuity if the event restarts.
@@ -140,13 +158,15 @@ The claims are in stepsize.stet, and those about a whole run are in proved.stet.
 
 ## What's only tested
 - How the allowed length is chosen within those bounds: the filters, the limits on growth and on a single cut, when the length doubles, the size of a retry, and what a restart or a failure to converge forgets. So nothing proves that a run takes a sensible number of steps.
+- Which length you get if the one that you set is too long for a retry or a discontinuity, and that a run goes on from a length that you set just as a new run would.
+- That a run in which you set no length isn't affected by the rules for setting one.
 - That a step's `limit` gives the right component or reason, apart from `:stop` and `:event`.
 - That a smooth signal takes about a dozen trials or fewer.
 - Which component is named in a tie, and that one that isn't finite comes first.
 - Which `Misuse` a refused call gives, what `Stuck` holds, and their messages.
 - The exact value that `tolerance` gives, and the settings' defaults.
 
-The tests include a real integrator on an orbit, a stiff problem and a solution that blows up, generated runs in which steps are held while stops are added, and generated searches that are compared with a model and with a run that has no signals.
+The tests include a real integrator on an orbit, a stiff problem and a solution that blows up, generated runs in which steps are held while stops are added and lengths are set, and generated searches that are compared with a model and with a run that has no signals.
 
 ## What's checked at run time
-A call's arguments: the settings and the span, that a stop isn't behind the run, that a step isn't stale, that there are errors, each with a tolerance that isn't negative, that a passing trial's signals are finite, and that a search keeps its number of signals. A failed check is a `Misuse`.
+A call's arguments: the settings and the span, that a stop isn't behind the run, that a step isn't stale, that there are errors, each with a tolerance that isn't negative, that a passing trial's signals are finite, that a search keeps its number of signals, and that a length is at least 1 and isn't set during a search. A failed check is a `Misuse`.
