@@ -45,7 +45,7 @@
 - A step's limit is `:stop` only if it lands on one and is shorter than the allowed length. A search's trials say `:event` even then.
 - A retry or a restart never allows less than `min_step`, and is evened out like any other step.
 - A step that a stop cut to half the allowed length or less doesn't affect later lengths, unless it's rejected.
-- A restart leaves the length alone if no step has been accepted since the start or the last restart. Any accepted step counts, so two discontinuities a tick apart each take a tenth. So does setting a length before the first step, if it comes to more than both `first_step` and `min_step`.
+- A restart leaves the length alone if no step has been accepted since the start or the last restart. Any accepted step counts, so two discontinuities a tick apart each take a tenth. A length that's set before the first step counts as a step too, if it comes to more than both `first_step` and `min_step`.
 - A stop at the run's position is already met, one behind it is refused, and one after the end is never reached.
 - A step can be judged once each time that it's offered. Outside a search, it's also refused if a restart or a length that's set calls for a shorter one, or if a stop has since been added inside it, at its end, or less than its own length, less one tick, after it.
 - `first_step` is brought within `min_step` and `max_step`. Any other setting out of range is refused.
