@@ -132,29 +132,46 @@ So an accepted step never cuts the allowed length to under a tenth of the most t
 The rule has its limits. A problem that really gets harder may pay one more rejection for each tenfold fall in length. A floor that asks for about the same length again starts no doubling, so it can keep a short step short. If your errors have a floor, you do better to raise `safety` or the tolerance, until the floor is well under `safety` to the power `error_order`, times the tolerance.
 
 ## What's proved
-For any errors, tolerances, signals and order of calls, including a step that you held while adding stops or setting lengths:
-- A step that's judged is accepted or set aside exactly when every error is finite and within its tolerance. One that didn't converge is never accepted. A step that was just offered is never refused as stale.
-- After a rejection for any cause, the run is stuck, or every step is strictly shorter until one is accepted.
-- Between rejections, restarts and lengths that you set, the allowed length never falls under a tenth of what it was at any earlier point. A step can be shorter than is allowed, since it's evened out.
-- Accepted steps add up exactly to the distance covered.
-- No step that's offered or accepted jumps over a stop or the end, or is longer than `max_step`. Its `ends_at_stop` is true exactly when it lands on one.
-- If such a step doesn't land on the next stop, and its limit isn't `:event`, it leaves at least its own length, less one tick, before it. A stop that you add after a step was accepted can be any distance on.
-- Outside a search, a step that's offered is an equal share of the way to the next stop, in as few steps as the allowed length permits. Unless it lands there, it's over half of `min_step`.
-- A discontinuity stays one until it's reached, even if you add a plain stop there. The step after it is no longer than `first_step`, or `min_step` if that's more.
-- When an accepted step lands on a discontinuity, the restart allows exactly a tenth of the length that would have been allowed without it, rounded down, or `first_step` if that's less, and never less than `min_step`. Adding a later stop beforehand doesn't change that length.
-- `set_length` is refused exactly for a length under 1, or during a search. It never moves the run, loses a stop, changes a setting or frees a stuck run. It clears the memory of errors, the doubling and any hold on growth.
-- The allowed length is then the one that you set, within `min_step` and `max_step`, unless that's too long for a retry or for the step from a discontinuity. A step that you could have judged is then refused exactly if it's longer than the allowed length.
-- A step that crosses is only accepted if it's one tick long, or the trial one tick shorter in the same search didn't cross. An acceptance lists exactly the signals that crossed, in order, with their directions.
-- Only a trial that crosses starts a search, and a search is over within 2b + 4 trials. It also ends on a rejection, a restart that takes effect or a stop strictly inside the shortest trial that crossed, and other stops leave it as it was.
-- A trial that's set aside changes nothing but the search. After an event, the run has the position, stops, allowed length and memory of errors that it would have had after the same step to a stop, or to a discontinuity if the event restarts.
-- The component that a rejection blames really has that fault. The one named on acceptance is one of those passed in, its ratio is right, and no other has a greater one. The same goes for a step that's over tolerance, among the components that are over.
-- A step's `limit` only names a component that some call passed in. It's `:event` exactly during a search, and otherwise `:stop` exactly when the step lands on one short of the allowed length.
-- `next_step` returns none only at the end. A run only gets stuck when a step of `min_step` or less is rejected, and then stays stuck.
-- `tolerance` is NaN for a value that isn't finite. Otherwise it's at least `absolute`, if that and `relative` are zero or more.
-- A run starts exactly when its span and settings are in range. A call that fails changes nothing.
-- The package's own code can't overflow or index out of range.
+These hold for any errors, tolerances, signals and order of calls, even if you hold a step while you add stops or set lengths. The *allowed length* is the most that the next step may be, before it's evened out. The end counts as a stop.
 
-The claims are in stepsize.stet, and those about a whole run are in proved.stet. They stop at the controller: your error estimates are taken on trust, and so is the library's sorted map not running out of memory.
+Verdicts:
+- A step that's judged is accepted or set aside exactly when every error is finite and within its tolerance. One that didn't converge is never accepted.
+- A step that was just offered is never refused as stale.
+- After a rejection, the run is stuck, or every step is strictly shorter until one is accepted.
+- A run only gets stuck when a step of `min_step` or less is rejected, even one that a stop or a search cut short. It then stays stuck.
+- The component that a rejection blames really has that fault.
+- An acceptance names the component that came nearest to its tolerance, and a rejection for being over tolerance names the one that's furthest over. Both give its true ratio of error to tolerance.
+
+Steps and stops:
+- Accepted steps add up exactly to the distance covered, and `next_step` returns none only at the end.
+- No step that's offered or accepted jumps over a stop, or is longer than `max_step`. Its `ends_at_stop` is true exactly when it lands on a stop.
+- Outside a search, no step leaves a sliver. It lands on the next stop, or leaves at least its own length, less one tick, to go. You can still make a short step by adding a stop just ahead of the run.
+- Outside a search, a step that's offered is an equal share of the way to the next stop, in as few steps as the allowed length permits. Unless it lands there, it's over half of `min_step`.
+- A step's `limit` is `:event` exactly during a search. Otherwise it's `:stop` exactly when the step lands on a stop and is shorter than the allowed length. It only names a component that some call passed in.
+
+Lengths and restarts:
+- The allowed length never falls under a tenth of the most that it has been since the start, the last rejection, the last restart or the last length that you set.
+- A discontinuity stays one until it's reached, even if you add a plain stop there. The step after it is no longer than `first_step`, or `min_step` if that's more.
+- When a step lands on a discontinuity, the allowed length becomes a tenth of what it would have been, rounded down. That's capped at `first_step`, and then raised to `min_step` if it's less. Later stops don't change it.
+- `set_length` is refused exactly for a length under 1, or during a search. It never moves the run, loses a stop, changes a setting or frees a stuck run.
+- `set_length` makes your length the allowed one, within `min_step` and `max_step`, unless that's too long for a retry or for the step from a discontinuity. Either way it forgets the errors so far, any doubling and any hold on growth.
+- `set_length` makes a step that you hold stale exactly if it's longer than the new allowed length.
+
+Events:
+- A step that crosses is only accepted if it's one tick long, or the trial one tick shorter in the same search didn't cross.
+- An acceptance lists exactly the signals that crossed, in order, with their directions.
+- Only a trial that crosses starts a search. A search takes at most 2b + 4 trials, where b is the number of binary digits in the first one's length.
+- A search ends early on a rejection, or if you add a stop strictly inside the shortest trial that crossed. A restart ends it too, unless the run has only just started or restarted. Other stops leave it going.
+- A trial that's set aside changes nothing but the search. After an event, the run is as it would be if that step had landed on a stop, or on a discontinuity if the event restarts.
+
+Calls:
+- A run starts exactly when its span and settings are in range. A call that fails changes nothing.
+- `tolerance` is NaN if `before` or `after` isn't finite. Otherwise it's at least `absolute`, if that and `relative` are zero or more.
+- The package's own code can't overflow an integer or index out of range.
+
+The proofs take your errors and signals on trust, and only see a signal at a trial's two ends. So they don't say that every event is found, or that the one found is the first. They also assume that the standard library's sorted map doesn't run out of memory.
+
+The claims are in stepsize.stet, and those about a whole run are in proved.stet.
 
 ## What's only tested
 - How the allowed length is chosen within those bounds: the filters, the limits on growth and on a single cut, when the length doubles, the size of a retry, and what a restart or a failure to converge forgets. So nothing proves that a run takes a sensible number of steps.
