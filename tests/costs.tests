@@ -48,3 +48,68 @@ test "a line takes 3 trials, and its cube 14 at most" {
   cube = find(billion, s => (s - 0.3).powi(3))
   expect cube.tick == 300_000_000 and cube.direction == :rising and cube.trials <= 14
 }
+
+// The rest draw signals of each kind that README.md promises 16 trials for.
+
+// The root is this many thousandths of the way through the step.
+type Root = Int where 1 <= it <= 999
+
+// The step is ten to this power ticks long.
+type Digits = Int where 3 <= it <= 9
+
+// An exponential's rate, in time constants for each step.
+type Rate = Int where -30 <= it <= 30
+type MildRate = Int where -5 <= it <= 5
+
+// A body starts ten to this power above the floor.
+type Clearance = Int where -30 <= it <= -4
+
+// The search has to be quick whichever way up the signal is, and to end where plain halving does.
+fn expect_quick(digits: Digits, value_at: fn(F64) -> F64) {
+  length = 10.pow(digits)
+  side = value_at(0.0).sign()
+  var clear = 0, crossed = length
+  while crossed - clear > 1 {
+    middle = (clear + crossed) / 2
+    if side * value_at(F64(middle) / F64(length)) > 0.0 { clear = middle } else { crossed = middle }
+  }
+
+  for scale in [1.0, -1e100] {
+    found = find(length, s => scale * value_at(s))
+    expect found.tick == crossed
+    expect found.trials <= 16
+  }
+}
+
+test "any gap between two exponentials is quick, and so is one that reaches a level" (
+  first: Rate,
+  second: Rate,
+  root: Root,
+  digits: Digits,
+) {
+  if first == second { return }  // They'd be the same amount.
+  at = F64(root) / 1000.0
+  for rate in [first, second] {
+    if rate != 0 {
+      expect_quick(digits, s => (F64(rate) * (s - at)).exp() - 1.0)
+    }
+  }
+
+  expect_quick(digits, s => (F64(first) * (s - at)).exp() - (F64(second) * (s - at)).exp())
+}
+
+test "any line times an exponential is quick" (rate: Rate, root: Root, digits: Digits) {
+  expect_quick(digits, s => (F64(root) / 1000.0 - s) * (F64(rate) * s).exp())
+}
+
+test "any body that leaves from rest, or is thrown, is quick" (
+  clearance: Clearance,
+  rate: MildRate,
+  root: Root,
+  digits: Digits,
+) {
+  height = 10.0.powi(clearance)
+  at = F64(root) / 1000.0
+  for power in 1..=3 { expect_quick(digits, s => height + s.powi(power) * (at - s)) }
+  expect_quick(digits, s => height + s * s * (at - s) * (F64(rate) * s).exp())
+}
