@@ -99,7 +99,12 @@ A trial that passes and crosses is `:set_aside`, unless it's one tick long. The 
 
 `:accepted(worst, events)` has an `Event` for each signal that crossed, in order, with its index in `signal` and its `direction`. The run goes on as if the step had landed on a stop, or on a discontinuity if one of those signals `restarts`. `ends_at_stop` is still only true at your own stops and the end.
 
-Counting the first and the last, a search takes at most 2b + 4 trials, where b is the number of binary digits in the first one's length. A smooth signal takes about a dozen or fewer. It takes more if your ticks are so fine that its value, as a float, stays the same for many of them.
+Counting the first and the last, a search takes at most 2b + 4 trials, where b is the number of binary digits in the first one's length. No search can be quick for every signal. In a step of up to a billion ticks, a signal of these kinds usually takes a dozen trials or fewer, and 16 at most. Here s goes from 0 to 1 over the step, and the event is at about r.
+- A line, a parabola, or a line cubed or to the fifth power.
+- An exponential that reaches a level, the gap between two exponentials, or a line times one, such as (r - s)e^(ks). The step may be up to 30 time constants long.
+- A body that's thrown or leaves from rest just above its floor, such as 1e-15 + s²(r - s). That may also grow or decay, by up to five time constants.
+
+Other smooth signals with one plain root mostly do as well, but that isn't promised. Expect more trials if a signal jumps, is noisy, or is flat or vertical at its root, or if your ticks are so fine that its value, as a float, stays the same for many of them.
 
 During a search, `judge` and `set_length` are refused, and so is another number of signals. A rejection ends the search. So does a restart that takes effect, or a stop or discontinuity that you add strictly inside the shortest trial that crossed, and the trial that you hold is then stale.
 
@@ -178,7 +183,7 @@ The claims are in stepsize.stet, and those about a whole run are in proved.stet.
 - Which length you get if the one that you set is too long for a retry or a discontinuity, and that a run goes on from a length that you set just as a new run would.
 - That a run in which you set no length isn't affected by the rules for setting one.
 - That a step's `limit` gives the right component or reason, apart from `:stop` and `:event`.
-- That a smooth signal takes about a dozen trials or fewer.
+- That the kinds of signal listed under Events take 16 trials at most.
 - Which component is named in a tie, and that one that isn't finite comes first.
 - Which `Misuse` a refused call gives, what `Stuck` holds, and their messages.
 - The exact value that `tolerance` gives, and the settings' defaults.

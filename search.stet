@@ -2,7 +2,11 @@
 // position, so each is known by its length.
 
 import ./crossing { Signal }
-import ./root
+import ./root { Point }
+
+// With `clear` and `crossed`, that's six points to fit curves to. A body that leaves from rest
+// needs them all, since the start and the tick after it take two.
+const most_dropped = 4
 
 // A trial that was set aside.
 pub data Trial { ticks: Int, signals: List<Signal> } where ticks >= 0
@@ -13,10 +17,12 @@ pub type Search {
   pub readonly crossed: Trial,  // The shortest that did.
   pub readonly next: Int,       // The length to try now.
   pub readonly trials_left: Int,
+  dropped: List<Frozen<Trial>>,  // The last few that have been `clear` or `crossed`, newest first.
 }
   claim @clear.ticks < @next <= @crossed.ticks
   claim (@next == @crossed.ticks) == (@crossed.ticks == @clear.ticks + 1)
   claim @clear.signals.size == @crossed.signals.size
+  claim every trial in @dropped { trial.signals.size == @crossed.signals.size }
   // However the next trial turns out, enough are left to finish by halving.
   claim @trials_left >= 1
   claim if @next < @crossed.ticks {
@@ -41,7 +47,7 @@ pub fn Search.new(take first: Trial) -> Search {
 
   at_start = first.signals.map(signal => Signal { ..signal, after: signal.before })
   trials_left = 2 * first.ticks.bit_width() + 3
-  Search.between(Trial { ticks: 0, signals: at_start }, first, none, trials_left)
+  Search.between(Trial { ticks: 0, signals: at_start }, first, [], trials_left)
 }
 
 // Whether the next trial ends the search, if it passes.
@@ -59,22 +65,23 @@ pub fn Search.narrowed(self, signals: [Signal], crosses: Bool) -> Search {
   claim result.trials_left == @trials_left - 1
 
   trial = Trial { ticks: @next, signals }
+  var dropped = copy @dropped.first_items(most_dropped - 1)
+  dropped.insert(0, Frozen.of(if crosses { @crossed } else { @clear }))
   if crosses {
-    Search.between(@clear, trial, @crossed, @trials_left - 1)
+    Search.between(@clear, trial, dropped, @trials_left - 1)
   } else {
-    Search.between(trial, @crossed, @clear, @trials_left - 1)
+    Search.between(trial, @crossed, dropped, @trials_left - 1)
   }
 }
 
-// `dropped` is the trial whose place one of the other two has just taken.
 fn Search.between(
   take clear: Trial,
   take crossed: Trial,
-  dropped: Trial?,
+  take dropped: List<Frozen<Trial>>,
   trials_left: Int,
 ) -> Search {
   proved require clear.ticks < crossed.ticks, clear.signals.size == crossed.signals.size
-  proved require dropped is not some(third) or third.signals.size == crossed.signals.size
+  proved require every trial in dropped { trial.signals.size == crossed.signals.size }
   proved require trials_left >= trials_by_halving(crossed.ticks - clear.ticks)
 
   // A guess may gain just one tick, so it's only made while there's a trial to spare.
@@ -88,39 +95,30 @@ fn Search.between(
   }
 
   next = clear.ticks + further
-  Search { clear, crossed, next, trials_left }
+  Search { clear, crossed, next, trials_left, dropped }
 }
 
 // How many ticks after `clear` the last one before the earliest event seems to be. If that's right,
 // the trial after it is accepted without being offered twice.
-fn guess(clear: Trial, crossed: Trial, dropped: Trial?) -> Int {
+fn guess(clear: Trial, crossed: Trial, dropped: [Frozen<Trial>]) -> Int {
   proved require crossed.ticks - clear.ticks >= 2, clear.signals.size == crossed.signals.size
-  proved require dropped is not some(third) or third.signals.size == crossed.signals.size
+  proved require every trial in dropped { trial.signals.size == crossed.signals.size }
 
   claim 1 <= result < crossed.ticks - clear.ticks
 
   // Guesses are measured from the newest trial, so that floats can tell the ticks near it apart.
-  is_from_clear = dropped is not some(outer) or outer.ticks < clear.ticks
+  is_from_clear = dropped.first() is not some(outer) or outer.ticks < clear.ticks
   near = if is_from_clear { clear } else { crossed }
   far = if is_from_clear { crossed } else { clear }
   gap = crossed.ticks - clear.ticks
   var earliest = gap
   for i, signal in crossed.signals {
     if signal.direction() is none { continue }
-    fraction = if dropped is some(behind) {
-      distance = F64((near.ticks - behind.ticks).abs()) / F64(gap)
-      root.from_three(
-        near.signals[i].after,
-        far.signals[i].after,
-        behind.signals[i].after,
-        distance,
-      )
-    } else {
-      root.from_two(near.signals[i].after, far.signals[i].after)
-    }
+    var points: List<Point> = [near.point(i, near, far), far.point(i, near, far)]
+    for trial in dropped { points.push(trial.point(i, near, far)) }
 
     // The tick before the event has to be one that hasn't been tried.
-    ticks = fraction * F64(gap)
+    ticks = root.guess(points) * F64(gap)
     event = if is_from_clear {
       ticks.ceil().to_int_clamped(2, gap)
     } else {
@@ -131,4 +129,14 @@ fn guess(clear: Trial, crossed: Trial, dropped: Trial?) -> Int {
   }
 
   earliest - 1
+}
+
+// One signal's value in this trial, on a scale where `near` is at 0 and `far` is at 1.
+fn Trial.point(self, signal: Size, near: Trial, far: Trial) -> Point {
+  proved require signal < @signals.size
+
+  Point {
+    at: F64(@ticks - near.ticks) / F64(far.ticks - near.ticks),
+    value: @signals[signal].after,
+  }
 }

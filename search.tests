@@ -36,18 +36,38 @@ test "a jump in the longest trial is found within the bound" {
   expect found.tick == jump and found.trials <= 130
 }
 
-test "signals that mislead every guess use up the bound, and no more" {
+test "values that put the root at the very end of the gap don't break the bound" {
   length = each(1000, 1 << 40, Int.max_value())
   var search = Search(Trial { ticks: length, signals: [Signal { before: -1.0, after: 1e300 }] })
   var trials = 1
 
-  // Each answer leaves the larger part of the gap, with values that put the root at its very end.
+  // Each answer leaves the larger part of the gap.
   loop {
     trials += 1
     crosses = search.next - search.clear.ticks > search.crossed.ticks - search.next
     if search.is_settled_by(crosses) { break }
     after = if crosses { 1e300 } else { -(1.01.powi(trials)) }
     search = search.narrowed([Signal { before: -1.0, after }], crosses)
+  }
+
+  expect trials <= 2 * length.bit_width() + 4
+}
+
+test "signals that mislead every guess use up the bound, and no more" {
+  length = each(1000, 1 << 40, Int.max_value())
+  on_zero = Signal { before: -1.0, after: 0.0 }
+  short = Signal { before: -1.0, after: -1.0 }
+  var search = Search(Trial { ticks: length, signals: [on_zero, short] })
+  var trials = 1
+
+  // Each answer leaves the larger part of the gap. The signals take turns to land exactly on zero,
+  // so the trial that crossed always seems to be the event.
+  loop {
+    trials += 1
+    crosses = search.next - search.clear.ticks > search.crossed.ticks - search.next
+    if search.is_settled_by(crosses) { break }
+    last = search.crossed.signals
+    search = search.narrowed(if crosses { last.reversed() } else { [short, short] }, crosses)
   }
 
   expect 2 * length.bit_width() <= trials <= 2 * length.bit_width() + 4
