@@ -106,6 +106,9 @@ fn guess(clear: Trial, crossed: Trial, dropped: [Frozen<Trial>]) -> Int {
 
   claim 1 <= result < crossed.ticks - clear.ticks
 
+  // Fitting curves costs as much as judging hundreds of signals, so it's done for one at most.
+  claim root.guess.calls.size <= 1
+
   // Guesses are measured from the newest trial, so that floats can tell the ticks near it apart.
   is_from_clear = dropped.first() is not some(outer) or outer.ticks < clear.ticks
   near = if is_from_clear { clear } else { crossed }

@@ -53,5 +53,10 @@ fn is_quick(name: Str, curve: fn(F64) -> F64) -> Bool {
 }
 
 fn main() -> u8 {
-  if is_quick("growth", s => s.exp()) { 0 } else { 1 }
+  are_quick = is_quick("growth", s => s.exp())
+    and is_quick("steep growth", s => (4.0 * s).exp())
+    and is_quick("decay", s => -(-s).exp())
+    and is_quick("cube", s => (s - 3.5).powi(3))
+    and is_quick("line", s => s)
+  if are_quick { 0 } else { 1 }
 }
