@@ -106,6 +106,8 @@ Counting the first and the last, a search takes at most 2b + 4 trials, where b i
 
 Other smooth signals with one plain root mostly do as well, but that isn't promised. Expect more trials if a signal jumps, is noisy, or is flat or vertical at its root, or if your ticks are so fine that its value, as a float, stays the same for many of them.
 
+If several signals cross in a step, the search follows whichever seems earliest, and may take a few more trials. The controller's own work on a trial grows in step with the number of signals, whatever their shapes.
+
 During a search, `judge` and `set_length` are refused, and so is another number of signals. A rejection ends the search. So does a restart that takes effect, or a stop or discontinuity that you add strictly inside the shortest trial that crossed, and the trial that you hold is then stale.
 
 The search has its limits:
@@ -183,7 +185,7 @@ The claims are in stepsize.stet, and those about a whole run are in proved.stet.
 - Which length you get if the one that you set is too long for a retry or a discontinuity, and that a run goes on from a length that you set just as a new run would.
 - That a run in which you set no length isn't affected by the rules for setting one.
 - That a step's `limit` gives the right component or reason, apart from `:stop` and `:event`.
-- That the kinds of signal listed under Events take 16 trials at most.
+- That the kinds of signal listed under Events take 16 trials at most, and how long a run with many signals takes.
 - Which component is named in a tie, and that one that isn't finite comes first.
 - Which `Misuse` a refused call gives, what `Stuck` holds, and their messages.
 - The exact value that `tolerance` gives, and the settings' defaults.

@@ -39,6 +39,12 @@ pub fn guess(points: [Point]) -> F64 {
   or_halfway(1.0 / (1.0 - far / near))
 }
 
+// Ranks signals in the same three trials by how far from the near one their roots seem to be. The
+// order is exact for lines, even if each is multiplied by an exponential of its own.
+pub fn remoteness(near: F64, far: F64, behind: Point) -> F64 {
+  (near / far).abs().ln() - (near / behind.value).abs().ln() / behind.at
+}
+
 // Values that overflow give no guess.
 fn or_halfway(fraction: F64) -> F64 {
   if 0.0 <= fraction <= 1.0 { fraction } else { 0.5 }

@@ -109,29 +109,52 @@ fn guess(clear: Trial, crossed: Trial, dropped: [Frozen<Trial>]) -> Int {
   // Fitting curves costs as much as judging hundreds of signals, so it's done for one at most.
   claim root.guess.calls.size <= 1
 
+  gap = crossed.ticks - clear.ticks
+  signal = earliest_signal(clear, crossed, dropped) else return gap / 2
+
   // Guesses are measured from the newest trial, so that floats can tell the ticks near it apart.
   is_from_clear = dropped.first() is not some(outer) or outer.ticks < clear.ticks
   near = if is_from_clear { clear } else { crossed }
   far = if is_from_clear { crossed } else { clear }
-  gap = crossed.ticks - clear.ticks
-  var earliest = gap
-  for i, signal in crossed.signals {
-    if signal.direction() is none { continue }
-    var points: List<Point> = [near.point(i, near, far), far.point(i, near, far)]
-    for trial in dropped { points.push(trial.point(i, near, far)) }
+  var points: List<Point> = [near.point(signal, near, far), far.point(signal, near, far)]
+  for trial in dropped { points.push(trial.point(signal, near, far)) }
 
-    // The tick before the event has to be one that hasn't been tried.
-    ticks = root.guess(points) * F64(gap)
-    event = if is_from_clear {
-      ticks.ceil().to_int_clamped(2, gap)
-    } else {
-      gap - ticks.to_int_clamped(0, gap - 2)
-    }
-
-    earliest = min(earliest, event)
+  // The tick before the event has to be one that hasn't been tried.
+  ticks = root.guess(points) * F64(gap)
+  event = if is_from_clear {
+    ticks.ceil().to_int_clamped(2, gap)
+  } else {
+    gap - ticks.to_int_clamped(0, gap - 2)
   }
 
-  earliest - 1
+  event - 1
+}
+
+// The signal that seems to cross first. If it doesn't, a trial near its root will rule it out.
+fn earliest_signal(clear: Trial, crossed: Trial, dropped: [Frozen<Trial>]) -> Size? {
+  proved require clear.signals.size == crossed.signals.size
+  proved require every trial in dropped { trial.signals.size == crossed.signals.size }
+
+  claim if result is some(signal) { signal < crossed.signals.size }
+
+  var earliest: Size? = none, least = F64.infinity()
+  for i, signal in crossed.signals {
+    if signal.direction() is none { continue }
+    lateness = if dropped.first() is some(outer) {
+      if outer.ticks < clear.ticks {
+        root.remoteness(clear.signals[i].after, signal.after, outer.point(i, clear, crossed))
+      } else {
+        -root.remoteness(signal.after, clear.signals[i].after, outer.point(i, crossed, clear))
+      }
+    } else {
+      (clear.signals[i].after / signal.after).abs()
+    }
+
+    if earliest is none or lateness < least { earliest = i }
+    least = least.min_ignoring_nan(lateness)
+  }
+
+  earliest
 }
 
 // One signal's value in this trial, on a scale where `near` is at 0 and `far` is at 1.

@@ -135,3 +135,27 @@ test "a signal that rounds to zero for many ticks doesn't cost a halving of the 
   found = find_one(1_000_000_000_000, tick => F64(tick / 64 - (1 << 33)))
   expect found.tick == 1 << 39 and found.trials <= 20
 }
+
+test "of many signals of mixed shapes, the earliest is found in 16 trials at most" (
+  roots: List<(Shape, u8)>,
+) {
+  signals = [(Shape.line, u8(255))] + roots
+  found = find(1_000_000_000, tick => signals.map(((shape, n)) => {
+    at = (F64(n) + 1.0) / 257.0
+    Signal { before: smooth(shape, at, 0.0), after: smooth(shape, at, F64(tick) / 1e9) }
+  }))
+
+  first = signals.map(((_, n)) => Int(n) + 1).min() else panic("there's always the line")
+  expect found.tick == (first * 1_000_000_000).ceil_div(257) and found.trials <= 16
+}
+
+test "a steep signal that only seems to be early doesn't guide the search" {
+  // The later a signal's root, the earlier a line through its two ends puts it.
+  found = find(1_000_000_000, tick => List.filled_by(1000, i => {
+    at = 0.3 + F64(i) / 2000.0
+    x = F64(tick) / 1e9
+    Signal { before: at, after: (at - x) * (F64(i) * 0.03 * x).exp() }
+  }))
+
+  expect found.tick == 300_000_000 and found.trials <= 8
+}
