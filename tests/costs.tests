@@ -111,5 +111,9 @@ test "any body that leaves from rest, or is thrown, is quick" (
   height = 10.0.powi(clearance)
   at = F64(root) / 1000.0
   for power in 1..=3 { expect_quick(digits, s => height + s.powi(power) * (at - s)) }
-  expect_quick(digits, s => height + s * s * (at - s) * (F64(rate) * s).exp())
+
+  // If its motion decays, it may still be above the floor at the step's end.
+  if height + (at - 1.0) * F64(rate).exp() <= 0.0 {
+    expect_quick(digits, s => height + s * s * (at - s) * (F64(rate) * s).exp())
+  }
 }
