@@ -136,7 +136,12 @@ Some estimates never fall below a floor, such as one that counts in a solver's r
 
 So an accepted step never cuts the allowed length to under a tenth of the most that it has been since the start, the last rejection, the last restart or the last length that you set, or to under `min_step`. One that would doubles it instead, and so does each accepted step after it, until a step is rejected, the run restarts or you set a length. Then the errors choose the length again. `max_step`, `max_growth` and the holds on growth after a rejection still bound the doubling. Such a run isn't called stuck.
 
-The rule has its limits. A problem that really gets harder may pay one more rejection for each tenfold fall in length. A floor that asks for about the same length again starts no doubling, so it can keep a short step short. If your errors have a floor, you do better to raise `safety` or the tolerance, until the floor is well under `safety` to the power `error_order`, times the tolerance.
+The rule has its limits:
+- A problem that really gets harder may pay one more rejection for each tenfold fall in length.
+- A floor that asks for about the same length again starts no doubling, so it can keep a short step short. At order 5, a floor of just 0.011 of the tolerance holds a run at one tick for ever once it gets there, and the run isn't called stuck. One failure between two close stops can take it there.
+- Regular stops make a floor far more costly. Evening out shortens each step, and the floor then never asks for enough to fit in one step fewer. At order 5, from a first step of 1,000, a floor of 0.3 takes 1,290 steps to cover a billion ticks. With a stop every million ticks it takes 57,585, though one step for each stop would pass.
+
+To avoid the last two, raise the tolerance or `safety` until the floor is **under (`safety` / 2) to the power `error_order`, times the tolerance.** At order 5 with the default `safety`, 0.01 of the tolerance is enough, and the run with those stops then takes 1,029 steps. Such a floor asks for over twice the step that was taken, which outweighs any rounding or evening out. If you can't get it that low, call `set_length` with the length that you know will pass, whenever the steps fall well short of it.
 
 ## What's proved
 These hold for any errors, tolerances, signals and order of calls, even if you hold a step while you add stops or set lengths. The *allowed length* is the most that the next step may be, before it's evened out. The end counts as a stop.
@@ -185,6 +190,7 @@ The claims are in stepsize.stet, and those about a whole run are in proved.stet.
 - Which length you get if the one that you set is too long for a retry or a discontinuity, and that a run goes on from a length that you set just as a new run would.
 - That a run in which you set no length isn't affected by the rules for setting one.
 - That a step's `limit` gives the right component or reason, apart from `:stop` and `:event`.
+- That a floor under the advised bound never keeps the steps short.
 - That the kinds of signal listed under Events take 16 trials at most, and how long a run with many signals takes.
 - Which component is named in a tie, and that one that isn't finite comes first.
 - Which `Misuse` a refused call gives, what `Stuck` holds, and their messages.
