@@ -112,8 +112,9 @@ During a search, `judge` and `set_length` are refused, and so is another number 
 
 The search has its limits:
 - A signal that crosses and returns within one step is missed. Set `max_step` under the shortest time between crossings.
+- Trials that are set aside aren't remembered once their search ends. So an earlier event or stop can make a crossing go missing, even one that a trial showed, if the next step passes over both it and the signal's return. With a `max_step` of 1,000, (t - 600.5)(t - 1,100.5) has two events, but another signal's event at tick 300 hides both. The remedy is the same, and a `max_step` of 400 finds all three.
 - Of several crossings by one signal in one step, a later one may be found.
-- A signal that starts a step at zero neither rises nor falls in it.
+- A signal that starts a step at zero neither rises nor falls in it. So an event that lands exactly on zero hides that signal's next one, if that comes in the very next step. The same bound on `max_step` prevents that too.
 - A trial of `min_step` or less that's rejected gets the run stuck, like any other step. So your solver has to cope with steps as short as one tick.
 
 **Events can pile up.** A ball that loses speed at each bounce bounces ever more often, and the controller finds every bounce. If you let the one above run for 13 seconds, it bounces over 16,000 times, and is still going. It's up to you to bring it to rest, for example by holding it on the floor and no longer watching its signal once its speed is small.

@@ -99,6 +99,40 @@ test "events at one tick are listed together, and a later one is found next" {
   expect taken[2..5].map(one => one.step.ticks()) == [301, 400, 913]
 }
 
+// A signal that falls at `first`, and comes back at 1100.5.
+fn dip(step: Step, first: F64) -> Signal {
+  signal(step, tick => (F64(tick) - first) * (F64(tick) - 1100.5))
+}
+
+test "an earlier event can hide a crossing that a trial showed, unless max_step is short enough" {
+  alone = finish(Controller(0, 10_000, usual), step => [dip(step, 600.5)])
+  expect events_by_tick(alone) == [(601, [fell(0)]), (1101, [rose(0)])]
+
+  hidden = finish(Controller(0, 10_000, usual), step => [dip(step, 600.5), line(step, 300.0)])
+  expect hidden[0].set_aside[0].to == 1000 and events_by_tick(hidden) == [(300, [rose(1)])]
+
+  careful = Controller(0, 10_000, Settings { ..usual, max_step: 400 })
+  found = finish(careful, step => [dip(step, 600.5), line(step, 300.0)])
+  expect events_by_tick(found) == [(300, [rose(1)]), (601, [fell(0)]), (1101, [rose(0)])]
+}
+
+test "a stop that ends a search can hide the crossing that started it" {
+  var run = Controller(0, 10_000, usual)
+  step = offer(run)
+  expect run.judge_with_signals(step, [0.0], [1.0], [dip(step, 600.5)]) is :set_aside
+  run.add_stop(300)
+  expect events_by_tick(finish(run, next => [dip(next, 600.5)])).is_empty()
+}
+
+test "an event that lands on zero can hide the next, unless max_step is short enough" {
+  hidden = finish(Controller(0, 10_000, usual), step => [dip(step, 600.0)])
+  expect events_by_tick(hidden) == [(600, [fell(0)])]
+
+  careful = Controller(0, 10_000, Settings { ..usual, max_step: 500 })
+  found = finish(careful, step => [dip(step, 600.0)])
+  expect events_by_tick(found) == [(600, [fell(0)]), (1101, [rose(0)])]
+}
+
 test "an event may fall on a stop, or nearer than min_step to one or to the step's start" {
   (root, tick) = each((3000.0, 3000), (2999.0, 2999), (2000.5, 2001))
   var run = Controller(0, 10_000, Settings { ..usual, min_step: 100 })
