@@ -1,8 +1,7 @@
 # Notes
 
 ## Open questions
-- **Should a length that I set override rule 2, just after a rejection?** The ticket lets it be any length, but doesn't name that rule, so the rule is kept. Asking for the rejected step's length or more gives the usual retry. A solver that switches method because of a rejection has to set its length once the retry is accepted.
-- **Should it override rule 7, on a discontinuity?** That rule is kept too, so the step from there is still held to `first_step`. A longer length has to be set once that step is accepted.
+None.
 
 ## Rules that must always hold
 1. A step that's over tolerance, has an error that isn't a number, or didn't converge is never accepted.
@@ -21,6 +20,7 @@
 14. No length that I set takes a step past `max_step`.
 15. Setting a length never moves the run or loses a stop.
 16. A run in which I set no length isn't affected by any rule about setting one.
+17. A signal that crosses once in a trial has its event at the first tick where it has crossed, however the search guesses.
 
 ## Other rules
 - The worst component decides, so a step is over tolerance if any one component is.
@@ -53,6 +53,7 @@
 - A trial that fails on its errors is rejected whatever its signals' values. Otherwise a value that isn't finite is refused, and the first such signal is named.
 - A trial that passes and crosses is set aside and starts a search. If it's one tick long it's accepted at once, with the limit that it had.
 - A search's trials aren't evened out, may be under `min_step`, and are no longer than the shortest that crossed. Those that pass are set aside until one is accepted under rule 11, or is offered a second time and no longer crosses.
+- Which ticks a search tries on the way isn't promised, only where it ends and how many trials it takes.
 - An acceptance lists the signals that crossed in that trial, in order of index. The run goes on as if the step had landed on a stop, or on a discontinuity if a listed signal restarts. Trials that were set aside leave no trace.
 - A search's rejected trial gets the run stuck if it's `min_step` or less, even if a longer trial has just passed.
 - A search ends on a rejection, on a restart that takes effect, or when a stop or a discontinuity is added strictly inside the shortest trial that crossed. Its `:event` trials are then stale, unless a new search offers the very same one. Its first trial is an ordinary step, so it can be judged again if it still fits after a restart.
@@ -60,5 +61,7 @@
 - During a search, `judge` or another number of signals is refused, even with errors that fail. Only the number is checked, so each trial goes by the start values, directions and restarts that come with it.
 - A length that's set is brought within `min_step` and `max_step`, and `max_growth` doesn't bound it. Its limit is `:chosen`, or `:max_step` if more than that was asked for.
 - Setting a length forgets the errors so far, any doubling and any hold on growth. That's so even where rule 2 or 7 keeps it shorter. Its limit is then the rejection's cause or `:restart`, and the length that was asked for isn't kept for later.
+- A length that's set never overrides the shorter retry. Asking for the rejected step's length or more gives the usual retry, so a longer length has to be set once the retry is accepted.
+- Nor does it override the short step from a discontinuity, which is still held to `first_step`. A longer length has to be set once that step is accepted.
 - A length under 1 is refused, and then so is any length during a search. A stuck or finished run takes the call, and stays as it is.
 - A held step that's half the length that was set, or less, leaves that length as it is when it's accepted. If it's rejected, its retry is sized from the held step.
