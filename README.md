@@ -104,7 +104,7 @@ Counting the first and the last, a search takes at most 2b + 4 trials, where b i
 - An exponential that reaches a level, the gap between two exponentials, or a line times one, such as (r - s)e^(ks). The step may be up to 30 time constants long.
 - A body that's thrown or leaves from rest just above its floor, such as 1e-15 + s²(r - s). That may also grow or decay, by up to five time constants.
 
-Other smooth signals with one plain root mostly do as well, but that isn't promised. Expect more trials if a signal jumps, is noisy, or is flat or vertical at its root, or if your ticks are so fine that its value, as a float, stays the same for many of them.
+Other smooth signals mostly do as well, but that isn't promised. Expect more trials for one that jumps, or is flat or vertical at its root. A signal of any kind takes more if it's noisy, or if your ticks are so fine that its value, as a float, stays the same for many of them.
 
 If several signals cross in a step, the search follows whichever seems earliest, and may take a few more trials. The controller's own work on a trial grows in step with the number of signals, whatever their shapes.
 
