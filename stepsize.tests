@@ -102,6 +102,22 @@ test "a run is stuck once min_step has been tried, and stays so" {
     == "stuck at tick 7: component 1 is over its tolerance in a step of 300 ticks"
 }
 
+test "a failure between two close stops gets the run stuck, and no stop or restart frees it" {
+  var run = Controller(0, 10_000, Settings { error_order: 2.0, first_step: 1000, min_step: 100 })
+  run.add_stop(1000)
+  run.add_stop(1002)
+  expect run.report(0.0) is :accepted(_)
+  expect run.report_not_converged(run.step()) == :stuck(:not_converged)
+  run.add_stop(5000)
+  run.add_discontinuity(1000)
+  _ = run.next_step() catch stuck {
+    expect "{stuck}" == "stuck at tick 1000: the solver didn't converge in a step of 2 ticks"
+    return
+  }
+
+  panic("the run was freed")
+}
+
 test "a run lands on each stop and on its end" {
   var run = Controller(0, 3000, Settings { ..plain, max_step: 1000 }), ends = List<(Int, Bool)>()
   for stop in [9000, 1100, 0, 1101] { run.add_stop(stop) }
@@ -389,6 +405,15 @@ test "several discontinuities at one tick restart the run once" {
   run.add_discontinuity(1000)
   expect run.step().ticks() == 100
   expect run.add_discontinuity(999) fails :stop_is_behind(999)
+}
+
+test "two discontinuities a tick apart each take a tenth" {
+  var run =
+    Controller(0, 1_000_000, Settings { error_order: 2.0, first_step: 1000, max_step: 1000 })
+  run.add_discontinuity(1000)
+  run.add_discontinuity(1001)
+  expect lengths_and_limits(run.steps_with(5, 0.0))
+    == [(1000, :first_step), (1, :stop), (10, :restart), (50, :growth), (250, :growth)]
 }
 
 test "a discontinuity at the end just ends the run" {

@@ -27,6 +27,7 @@ data Taken { step: Step, events: List<Event>, set_aside: List<Step> }
 
 // Takes a run to its end with no errors.
 fn finish(take run: Controller, signals_in: fn(Step) -> List<Signal>) -> List<Taken> {
+  covered = run.covered()
   var taken = List<Taken>(), set_aside = List<Step>()
   while run.next_step() is some(step) {
     match run.judge_with_signals(step, [0.0], [1.0], signals_in(step)) {
@@ -37,6 +38,7 @@ fn finish(take run: Controller, signals_in: fn(Step) -> List<Signal>) -> List<Ta
     }
   }
 
+  expect run.covered() - covered == taken.sum(one => one.step.ticks())
   taken
 }
 
@@ -99,6 +101,20 @@ test "events at one tick are listed together, and a later one is found next" {
   expect taken[2..5].map(one => one.step.ticks()) == [301, 400, 913]
 }
 
+fn narrow_dip(step: Step) -> Signal {
+  signal(step, tick => F64(tick - 400_000) * F64(tick - 450_000))
+}
+
+test "a signal that crosses and returns within a step is missed, unless max_step is short enough" {
+  settings = Settings { error_order: 2.0, first_step: 100 }
+  missed = finish(Controller(0, 1_000_000, settings), step => [narrow_dip(step)])
+  expect events_by_tick(missed).is_empty()
+
+  careful = Controller(0, 1_000_000, Settings { ..settings, max_step: 40_000 })
+  found = finish(careful, step => [narrow_dip(step)])
+  expect events_by_tick(found) == [(400_000, [fell(0)]), (450_000, [rose(0)])]
+}
+
 // A signal that falls at `first`, and comes back at 1100.5.
 fn dip(step: Step, first: F64) -> Signal {
   signal(step, tick => (F64(tick) - first) * (F64(tick) - 1100.5))
@@ -149,6 +165,14 @@ test "an event may fall on the end" {
     Signal { ..line(step, 10_000.0), restarts: true },
   ])
   expect taken.size == 10 and taken[9].step.ends_at_stop and taken[9].events == [rose(0)]
+}
+
+test "an event is found in a run that starts at the lowest tick" {
+  start = Int.min_value()
+  run = Controller(start, start + 10_000, Settings { error_order: 2.0, first_step: 1000 })
+  taken = finish(run, step => [signal(step, tick => F64(tick - start) - 2500.5)])
+  expect events_by_tick(taken) == [(start + 2501, [rose(0)])]
+  expect taken.sum(one => one.step.ticks()) == 10_000
 }
 
 test "a step of one tick that crosses is accepted at once" {
@@ -205,6 +229,18 @@ test "a signal that isn't finite is refused, and the step can be judged again" {
   expect offer(run) == step and pass(edit run, step) is :set_aside
 }
 
+test "of several signals that aren't finite, the first is named" {
+  var run = Controller(0, 10_000, Settings { error_order: 2.0, first_step: 1000 })
+  step = offer(run)
+  signals = [
+    Signal { before: -1.0, after: 1.0 },
+    Signal { before: 1.0, after: F64.infinity() },
+    Signal { before: F64.nan(), after: 1.0 },
+  ]
+  expect run.judge_with_signals(step, [0.0], [1.0], signals) fails :signal_not_finite(1)
+  expect offer(run) == step
+}
+
 test "a search refuses another number of signals, or the old way of judging" {
   var run = searching()
   trial = offer(run)
@@ -240,6 +276,17 @@ test "a held trial is stale once its search has ended, even if it would fit" {
   expect pass(edit run, held, 2010.5) fails :stale_step
   expect run.judge(held, [0.0], [1.0]) fails :stale_step
   expect run.report_not_converged(held) fails :stale_step
+}
+
+test "a search's first trial can be judged again if it still fits after a restart" {
+  var run = Controller(0, 10_000, usual)
+  expect pass(edit run, offer(run), 1050.5) is :accepted(_, [])
+  run.add_stop(1100)  // Any sooner, and the way to it would be evened out into two steps of 550.
+  first = offer(run)
+  expect first.from == 1000 and first.to == 1100 and pass(edit run, first, 1050.5) is :set_aside
+  run.add_discontinuity(1000)
+  expect offer(run).limit != :event and pass(edit run, first, 1050.5) is :set_aside
+  expect events_by_tick(finish(run, step => [line(step, 1050.5)])) == [(1051, [rose(0)])]
 }
 
 test "other stops leave the search going" {

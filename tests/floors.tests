@@ -43,6 +43,17 @@ test "regular stops make a floor costly, unless it's under the advised bound" {
   expect count_steps(edit run, floor, 100_000) == steps
 }
 
+test "a run whose right length is just under min_step wastes a third of its solves" {
+  var run = Controller(0, 1_000_000, Settings { error_order: 2.0, first_step: 100, min_step: 100 })
+  var accepted = 0, rejected = 0
+  while run.next_step() is some(step) {
+    verdict = run.judge(step, [(F64(step.ticks()) / 110.0).powi(2)], [1.0])
+    if verdict is :accepted(_) { accepted += 1 } else { rejected += 1 }
+  }
+
+  expect accepted == 10_000 and rejected == 4999
+}
+
 type Order = Int where 1 <= it <= 10
 type Safety = Int where 1 <= it <= 100  // In hundredths.
 type Share = Int where 0 <= it <= 99    // In hundredths of the advised bound.

@@ -165,6 +165,15 @@ test "a restart takes a tenth of a length that was set, and still no more than f
   expect next_steps(run, 1) == [(length, :restart)]
 }
 
+test "a restart at the start only cuts a length that was set over first_step" {
+  (ticks, length, limit) =
+    each((50, 50, Limit.chosen), (100, 100, Limit.chosen), (101, 10, Limit.restart))
+  var run = Controller(0, 100_000, Settings { error_order: 2.0, first_step: 100 })
+  run.set_length(ticks)
+  run.add_discontinuity(0)
+  expect next_steps(run, 1) == [(length, limit)]
+}
+
 test "a retry is still strictly shorter, whatever length is set" {
   (ticks, length, limit) = each(
     (499, 498, Limit.chosen),  // It's evened out.
