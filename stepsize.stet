@@ -303,8 +303,14 @@ pub fn Controller.judge(edit self, step: Step, errors: [F64], tolerances: [F64])
   if @search is some(search) { fail :search_needs_signals(search.crossed.signals.size) }
 
   match assess(errors, tolerances) {
-    :passed(worst) => @accept(step, worst)
-    :failed(cause) => @reject(step, cause)
+    :passed(worst) => {
+      @accept(step, worst, must_restart: false)
+      :accepted(worst)
+    }
+    :failed(cause) => {
+      @reject(step, cause)
+      if @is_stuck() { :stuck(cause) } else { :rejected(cause) }
+    }
   }
 }
 
@@ -372,10 +378,9 @@ pub fn Controller.judge_with_signals(
 
       @accept_or_set_aside(step, worst, signals)
     }
-    :failed(cause) => if @reject(step, cause) is :stuck(_) {
-      :stuck(cause)
-    } else {
-      :rejected(cause)
+    :failed(cause) => {
+      @reject(step, cause)
+      if @is_stuck() { :stuck(cause) } else { :rejected(cause) }
     }
   }
 }
@@ -389,6 +394,7 @@ pub fn Controller.report_not_converged(edit self, step: Step) -> Verdict fails M
 
   if not @allows(step) { fail :stale_step }
   @reject(step, :not_converged)
+  if @is_stuck() { :stuck(:not_converged) } else { :rejected(:not_converged) }
 }
 
 // The usual tolerance for a component that went from `before` to `after` in a step. It's NaN if

@@ -2,6 +2,7 @@
 
 part of stepsize
 
+// A stop inside the shortest trial that crossed ends the search.
 fn Controller.add_ahead(edit self, tick: Int, kind: StopKind) {
   proved require tick > @course.position
 
@@ -39,6 +40,7 @@ fn assess(errors: [F64], tolerances: [F64]) -> accuracy.Assessment fails Misuse 
   accuracy.assess(errors, tolerances)
 }
 
+// Decides on a step whose errors have passed.
 fn Controller.accept_or_set_aside(
   edit self,
   step: Step,
@@ -60,28 +62,27 @@ fn Controller.accept_or_set_aside(
     return :set_aside
   }
 
-  _ = @accept(step, worst, events.any(event => signals[event.signal].restarts))
+  @accept(step, worst, must_restart: events.any(event => signals[event.signal].restarts))
   :accepted(worst, events)
 }
 
-fn Controller.accept(edit self, step: Step, worst: Reading, must_restart: Bool = false) -> Verdict {
+// Moves the run to the step's end. `must_restart` is for an event that restarts it there.
+fn Controller.accept(edit self, step: Step, worst: Reading, must_restart: Bool) {
   proved require @allows(step)
 
   @search = none
   @pace.note_accepted(step.ticks(), worst)
   if @course.advance(step.to) == :discontinuity or must_restart { @pace.restart() }
-  :accepted(worst)
 }
 
-fn Controller.reject(edit self, step: Step, cause: Cause) -> Verdict {
+// Shortens the next step, or leaves the run stuck if min_step allows no shorter one.
+fn Controller.reject(edit self, step: Step, cause: Cause) {
   proved require @allows(step)
 
   @search = none
   if step.ticks() <= @pace.settings.min_step {
     @stuck = Stuck { position: step.from, ticks: step.ticks(), cause }
-    return :stuck(cause)
+  } else {
+    @pace.note_rejected(step.ticks(), cause)
   }
-
-  @pace.note_rejected(step.ticks(), cause)
-  :rejected(cause)
 }
