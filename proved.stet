@@ -24,9 +24,9 @@ fn act(edit run: Controller, action: Action) -> Step? {
       and step.to == run.position()
       and run.covered() == old run.covered() + step.ticks()
   } else if action is :set_length(_) {
-    run.is_unmoved(old run)
+    run.has_same_place(old run) and run.ceiling() <= old run.ceiling()
   } else {
-    run.stays_put(old run)
+    run.has_same_place(old run) and run.allows_no_more_than(old run)
   }
 
   claim every tick: Int {
@@ -389,12 +389,12 @@ pub fn runs_after_event_and_stop(
   proved require not run.is_searching()
 
   claim if succeeds and result is some((at_event, at_stop)) {
-    at_event.is_like(at_stop) and not at_event.is_searching()
+    at_event.is_same_but_for_search(at_stop) and not at_event.is_searching()
   }
 
   var searched = copy run
   for (errors, signals) in outcomes {
-    invariant searched.is_like(run)
+    invariant searched.is_same_but_for_search(run)
 
     step = try searched.next_step()
     verdict = searched.judge_with_signals(step, errors, tolerances, signals)

@@ -162,11 +162,11 @@ pub fn Controller.add_stop(edit self, tick: Int) fails Misuse {
     @is_discontinuity(other) == (old self).is_discontinuity(other)
   }
 
-  claim @keeps_length(old self)
+  claim @has_same_lengths(old self)
   claim if (old self).is_inside_search(tick) {
     not @is_searching()
   } else {
-    @keeps_search(old self)
+    @has_same_search(old self)
   }
 
   if tick < @course.position { fail :stop_is_behind(tick) }
@@ -187,14 +187,14 @@ pub fn Controller.add_discontinuity(edit self, tick: Int) fails Misuse {
   claim if tick == @position() {
     @is_cautious() and @ceiling() == min(old @ceiling(), max(@first_step(), @min_step()))
   } else {
-    @keeps_length(old self)
+    @has_same_lengths(old self)
   }
 
   claim if (old self).is_inside_search(tick)
       or (tick == @position() and not (old self).is_fresh()) {
     not @is_searching()
   } else {
-    @keeps_search(old self)
+    @has_same_search(old self)
   }
 
   if tick < @course.position { fail :stop_is_behind(tick) }

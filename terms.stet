@@ -1,12 +1,17 @@
 // The terms that the claims in stepsize.stet and proved.stet are written in.
+//
+// Some look like the code that they check, as `fits` does like `allows`. Keep each such pair apart,
+// since a slip would otherwise change both.
 
 part of stepsize
 
-spec fn can_assess(errors: [F64], tolerances: [F64]) -> Bool {
-  errors.size == tolerances.size
-    and errors.size > 0
-    and not tolerances.any(allowed => allowed < 0.0)
-}
+// Settings and stops.
+
+pub spec fn Controller.first_step(self) -> Int { @pace.settings.first_step }
+
+pub spec fn Controller.min_step(self) -> Int { @pace.settings.min_step }
+
+pub spec fn Controller.max_step(self) -> Int { @pace.settings.max_step }
 
 // Whether the run still has to land on this tick. The end counts.
 pub spec fn Controller.is_stop(self, tick: Int) -> Bool { @course.is_stop(tick) }
@@ -14,20 +19,7 @@ pub spec fn Controller.is_stop(self, tick: Int) -> Bool { @course.is_stop(tick) 
 // Whether a discontinuity has been added at this tick, and the run hasn't got to it yet.
 pub spec fn Controller.is_discontinuity(self, tick: Int) -> Bool { @course.is_discontinuity(tick) }
 
-// The run allows no longer a step than it did at its start, whatever length is set.
-pub spec fn Controller.is_cautious(self) -> Bool {
-  @longest() <= @ceiling() <= max(@first_step(), @min_step())
-}
-
-// Whether a step's limit could name this component before another verdict has.
-pub spec fn Controller.suspects(self, component: Size) -> Bool { @pace.suspects(component) }
-
-spec fn names(verdict: Verdict, component: Size) -> Bool {
-  match verdict {
-    :accepted(worst) => worst.component == component
-    :rejected(cause) | :stuck(cause) => accuracy.blames(cause, component)
-  }
-}
+// Lengths, and what limits them.
 
 // No step that's longer than this is offered or judged.
 pub spec fn Controller.longest(self) -> Int { @pace.longest }
@@ -40,15 +32,40 @@ pub spec fn Controller.lowest(self) -> Int { @pace.lowest }
 // unless a step from this position was rejected or the run is on a discontinuity.
 pub spec fn Controller.ceiling(self) -> Int { @pace.ceiling.ticks }
 
-pub spec fn Controller.first_step(self) -> Int { @pace.settings.first_step }
-
-pub spec fn Controller.min_step(self) -> Int { @pace.settings.min_step }
-
-pub spec fn Controller.max_step(self) -> Int { @pace.settings.max_step }
+// The run allows no longer a step than it did at its start, whatever length is set.
+pub spec fn Controller.is_cautious(self) -> Bool {
+  @longest() <= @ceiling() <= max(@first_step(), @min_step())
+}
 
 // Since the start or the last restart, no step has been accepted, and no length has been set that's
 // too long to restart with.
 pub spec fn Controller.is_fresh(self) -> Bool { @pace.is_fresh }
+
+// Whether a step's limit could name this component before another verdict has.
+pub spec fn Controller.suspects(self, component: Size) -> Bool { @pace.suspects(component) }
+
+// Searches.
+
+pub spec fn Controller.is_searching(self) -> Bool { @search is not none }
+
+pub spec fn Controller.takes_signals(self, count: Int) -> Bool {
+  @search is not some(search) or count == search.crossed.signals.size
+}
+
+// The length of the search's longest trial that didn't cross, or 0 if there's none.
+pub spec fn Controller.longest_clear(self) -> Int { @search?.clear.ticks else 0 }
+
+// The length of its shortest trial that did, or 0 outside a search.
+pub spec fn Controller.shortest_crossed(self) -> Int { @search?.crossed.ticks else 0 }
+
+// The most trials that it can still take. That's 0 only outside a search.
+pub spec fn Controller.trials_left(self) -> Int { @search?.trials_left else 0 }
+
+pub spec fn Controller.is_inside_search(self, tick: Int) -> Bool {
+  @position() < tick < @position() + @shortest_crossed()
+}
+
+// Steps, and what they are judged by.
 
 // Whether the run could take this step now, however long ago it was offered. It jumps no stop, says
 // truly whether it ends at one, and if it doesn't, leaves no sliver before any. During a search
@@ -77,6 +94,41 @@ pub spec fn Controller.is_even(self, step: Step) -> Bool {
   (step.ticks() - 1) * steps < distance <= step.ticks() * steps
 }
 
+spec fn can_assess(errors: [F64], tolerances: [F64]) -> Bool {
+  errors.size == tolerances.size
+    and errors.size > 0
+    and not tolerances.any(allowed => allowed < 0.0)
+}
+
+// Whether any signal does what it's watched for.
+pub spec fn crosses(signals: [Signal]) -> Bool { crossing.crosses(signals) }
+
+// Whether one that does so restarts the run.
+pub spec fn restarts(signals: [Signal]) -> Bool {
+  any signal in signals {
+    signal.restarts and (crossing.goes(signal, :rising) or crossing.goes(signal, :falling))
+  }
+}
+
+// Whether a trial that passes is accepted, and not set aside.
+pub spec fn Controller.is_decided(self, step: Step, has_crossed: Bool) -> Bool {
+  if has_crossed {
+    step.ticks() == @longest_clear() + 1
+  } else {
+    not @is_searching() or step.ticks() == @shortest_crossed()
+  }
+}
+
+spec fn names(verdict: Verdict, component: Size) -> Bool {
+  match verdict {
+    :accepted(worst) => worst.component == component
+    :rejected(cause) | :stuck(cause) => accuracy.blames(cause, component)
+  }
+}
+
+// How two runs compare.
+
+// The runs have the same end, and the same settings for a length.
 pub spec fn Controller.has_same_bounds(self, before: Controller) -> Bool {
   @end() == before.end()
     and @min_step() == before.min_step()
@@ -84,26 +136,41 @@ pub spec fn Controller.has_same_bounds(self, before: Controller) -> Bool {
     and @first_step() == before.first_step()
 }
 
-pub spec fn Controller.keeps_length(self, before: Controller) -> Bool {
+// They are also at the same position, and have come as far.
+pub spec fn Controller.has_same_place(self, before: Controller) -> Bool {
+  @position() == before.position() and @covered() == before.covered() and @has_same_bounds(before)
+}
+
+pub spec fn Controller.has_same_lengths(self, before: Controller) -> Bool {
   @longest() == before.longest() and @lowest() == before.lowest() and @ceiling() == before.ceiling()
 }
 
-// The run hasn't moved, and no longer a length can be set than before.
-pub spec fn Controller.is_unmoved(self, before: Controller) -> Bool {
-  @position() == before.position()
-    and @covered() == before.covered()
-    and @has_same_bounds(before)
-    and @ceiling() <= before.ceiling()
+pub spec fn Controller.has_same_search(self, before: Controller) -> Bool {
+  identical(@search, before.search)
 }
 
-// Nor does it allow a longer step than it did.
-pub spec fn Controller.stays_put(self, before: Controller) -> Bool {
-  @is_unmoved(before) and @longest() <= before.longest()
+// No longer a step is allowed than before, and no longer a length can be set.
+pub spec fn Controller.allows_no_more_than(self, before: Controller) -> Bool {
+  @longest() <= before.longest() and @ceiling() <= before.ceiling()
 }
+
+// The runs have the same stops ahead, and have learned the same from their errors.
+pub spec fn Controller.is_same_but_for_search(self, other: Controller) -> Bool {
+  @has_same_place(other)
+    and identical(@pace, other.pace)
+    and identical(@stuck, other.stuck)
+    and every tick: Int {
+      @is_stop(tick) == other.is_stop(tick)
+        and @is_discontinuity(tick) == other.is_discontinuity(tick)
+    }
+}
+
+// What each call does to the run.
 
 // What adding a stop does to the run.
 pub spec fn Controller.gains_stop(self, before: Controller, stop: Int) -> Bool {
-  @stays_put(before)
+  @has_same_place(before)
+    and @allows_no_more_than(before)
     and @is_stuck() == before.is_stuck()
     and (every component: Size {
       if @suspects(component) { before.suspects(component) }
@@ -141,8 +208,12 @@ pub spec fn Controller.follows(
         } else {
           @lowest() >= before.lowest() and @ceiling() == @max_step()
         }
-      :rejected(_) => @stays_put(before) and @longest() <= @ceiling() == step.ticks() - 1
-      :stuck(_) => @stays_put(before) and step.ticks() <= before.min_step()
+      :rejected(_) => @has_same_place(before)
+        and @allows_no_more_than(before)
+        and @longest() <= @ceiling() == step.ticks() - 1
+      :stuck(_) => @has_same_place(before)
+        and @allows_no_more_than(before)
+        and step.ticks() <= before.min_step()
     }
 }
 
@@ -153,63 +224,9 @@ fn pace_after(take before: Pace, step: Step, worst: Reading, is_discontinuity: B
   before
 }
 
-// Whether any signal does what it's watched for.
-pub spec fn crosses(signals: [Signal]) -> Bool { crossing.crosses(signals) }
-
-// Whether one that does so restarts the run.
-pub spec fn restarts(signals: [Signal]) -> Bool {
-  any signal in signals {
-    signal.restarts and (crossing.goes(signal, :rising) or crossing.goes(signal, :falling))
-  }
-}
-
-pub spec fn Controller.is_searching(self) -> Bool { @search is not none }
-
-pub spec fn Controller.keeps_search(self, before: Controller) -> Bool {
-  identical(@search, before.search)
-}
-
-pub spec fn Controller.takes_signals(self, count: Int) -> Bool {
-  @search is not some(search) or count == search.crossed.signals.size
-}
-
-// The length of the search's longest trial that didn't cross, or 0 if there's none.
-pub spec fn Controller.longest_clear(self) -> Int { @search?.clear.ticks else 0 }
-
-// The length of its shortest trial that did, or 0 outside a search.
-pub spec fn Controller.shortest_crossed(self) -> Int { @search?.crossed.ticks else 0 }
-
-// The most trials that it can still take. That's 0 only outside a search.
-pub spec fn Controller.trials_left(self) -> Int { @search?.trials_left else 0 }
-
-pub spec fn Controller.is_inside_search(self, tick: Int) -> Bool {
-  @position() < tick < @position() + @shortest_crossed()
-}
-
-// Whether a trial that passes is accepted, and not set aside.
-pub spec fn Controller.is_decided(self, step: Step, has_crossed: Bool) -> Bool {
-  if has_crossed {
-    step.ticks() == @longest_clear() + 1
-  } else {
-    not @is_searching() or step.ticks() == @shortest_crossed()
-  }
-}
-
-// The runs differ at most in their searches. They have the same stops ahead, and have learned the
-// same from their errors.
-pub spec fn Controller.is_like(self, other: Controller) -> Bool {
-  @stays_put(other)
-    and identical(@pace, other.pace)
-    and identical(@stuck, other.stuck)
-    and every tick: Int {
-      @is_stop(tick) == other.is_stop(tick)
-        and @is_discontinuity(tick) == other.is_discontinuity(tick)
-    }
-}
-
 // What setting a trial aside does to the run.
 pub spec fn Controller.sets_aside(self, before: Controller, step: Step, has_crossed: Bool) -> Bool {
-  @is_like(before)
+  @is_same_but_for_search(before)
     and @is_searching()
     and @longest_clear() == (if has_crossed { before.longest_clear() } else { step.ticks() })
     and @shortest_crossed() == (if has_crossed { step.ticks() } else { before.shortest_crossed() })
