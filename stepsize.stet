@@ -278,26 +278,8 @@ pub fn Controller.judge(edit self, step: Step, errors: [F64], tolerances: [F64])
   claim succeeds
     == ((old self).fits(step) and not (old self).is_searching() and can_assess(errors, tolerances))
   claim if fails { identical(self, old self) }
-  claim if succeeds {
-    (result is :accepted(_)) == accuracy.is_within(errors, tolerances)
-  }
-
-  claim if succeeds and result is :rejected(cause) | :stuck(cause) {
-    accuracy.is_to_blame(cause, errors, tolerances)
-  }
-
-  claim if succeeds
-      and result is :accepted(worst)
-        | :rejected(:over_tolerance(worst))
-        | :stuck(:over_tolerance(worst)) {
-    accuracy.is_worst(worst, errors, tolerances)
-  }
-
-  claim if succeeds { @follows(old self, step, result, false) }
-
-  claim if succeeds and result is :accepted(worst) {
-    identical(@pace, pace_after(old @pace, step, worst, (old self).is_discontinuity(step.to)))
-  }
+  claim if succeeds { is_right_verdict(result, errors, tolerances) }
+  claim if succeeds { @follows(old self, step, result, must_restart: false) }
 
   if not @allows(step) { fail :stale_step }
   if @search is some(search) { fail :search_needs_signals(search.crossed.signals.size) }
@@ -333,36 +315,22 @@ pub fn Controller.judge_with_signals(
       and (not passes
         or every signal in signals { signal.before.is_finite() and signal.after.is_finite() }))
   claim if fails { identical(self, old self) }
-  claim if succeeds { (result is :accepted(_, _) | :set_aside) == passes }
-  claim if succeeds and passes {
-    (result is :accepted(_, _)) == (old self).is_decided(step, crosses(signals))
-  }
 
-  claim if succeeds and result is :accepted(_, events) { crossing.lists(events, signals) }
-  claim if succeeds and result is :rejected(cause) | :stuck(cause) {
-    accuracy.is_to_blame(cause, errors, tolerances)
-  }
-
-  claim if succeeds
-      and result is :accepted(worst, _)
-        | :rejected(:over_tolerance(worst))
-        | :stuck(:over_tolerance(worst)) {
-    accuracy.is_worst(worst, errors, tolerances)
+  // Unless the step is set aside, all that `judge` claims holds here too.
+  claim if succeeds and without_events(result) is some(verdict) {
+    is_right_verdict(verdict, errors, tolerances)
+      and @follows(old self, step, verdict, must_restart: restarts(signals))
   }
 
   claim if succeeds {
-    match result {
-      :accepted(worst, _) => @follows(old self, step, :accepted(worst), restarts(signals))
-      :set_aside => @sets_aside(old self, step, crosses(signals)) and @takes_signals(signals.size)
-      :rejected(cause) => @follows(old self, step, :rejected(cause), false)
-      :stuck(cause) => @follows(old self, step, :stuck(cause), false)
-    }
+    (result is :set_aside) == (passes and not (old self).is_decided(step, crosses(signals)))
   }
 
-  claim if succeeds and result is :accepted(worst, _) {
-    is_discontinuity = (old self).is_discontinuity(step.to) or restarts(signals)
-    identical(@pace, pace_after(old @pace, step, worst, is_discontinuity))
+  claim if succeeds and result is :set_aside {
+    @sets_aside(old self, step, crosses(signals)) and @takes_signals(signals.size)
   }
+
+  claim if succeeds and result is :accepted(_, events) { crossing.lists(events, signals) }
 
   if not @allows(step) { fail :stale_step }
   if @search is some(search) and signals.size != search.crossed.signals.size {
@@ -390,7 +358,7 @@ pub fn Controller.report_not_converged(edit self, step: Step) -> Verdict fails M
   claim succeeds == (old self).fits(step)
   claim if fails { identical(self, old self) }
   claim if succeeds { result is :rejected(:not_converged) | :stuck(:not_converged) }
-  claim if succeeds { @follows(old self, step, result, false) }
+  claim if succeeds { @follows(old self, step, result, must_restart: false) }
 
   if not @allows(step) { fail :stale_step }
   @reject(step, :not_converged)

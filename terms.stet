@@ -119,6 +119,26 @@ pub spec fn Controller.is_decided(self, step: Step, has_crossed: Bool) -> Bool {
   }
 }
 
+// Whether the step is accepted exactly if its errors pass, a component that's blamed really has
+// that fault, and a reading is of the worst component.
+spec fn is_right_verdict(verdict: Verdict, errors: [F64], tolerances: [F64]) -> Bool {
+  (verdict is :accepted(_)) == accuracy.is_within(errors, tolerances) and match verdict {
+    :accepted(worst) => accuracy.is_worst(worst, errors, tolerances)
+    :rejected(cause) | :stuck(cause) => accuracy.is_to_blame(cause, errors, tolerances)
+      and if cause is :over_tolerance(worst) { accuracy.is_worst(worst, errors, tolerances) }
+  }
+}
+
+// The same verdict as `judge` would put it, or none for a step that was set aside.
+spec fn without_events(verdict: SignalVerdict) -> Verdict? {
+  match verdict {
+    :accepted(worst, _) => Verdict.accepted(worst)
+    :set_aside => none
+    :rejected(cause) => Verdict.rejected(cause)
+    :stuck(cause) => Verdict.stuck(cause)
+  }
+}
+
 spec fn names(verdict: Verdict, component: Size) -> Bool {
   match verdict {
     :accepted(worst) => worst.component == component
@@ -165,7 +185,7 @@ pub spec fn Controller.is_same_but_for_search(self, other: Controller) -> Bool {
     }
 }
 
-// What each call does to the run.
+// What calls do to the run.
 
 // What adding a stop does to the run.
 pub spec fn Controller.gains_stop(self, before: Controller, stop: Int) -> Bool {
@@ -188,6 +208,7 @@ pub spec fn Controller.follows(
   verdict: Verdict,
   must_restart: Bool,
 ) -> Bool {
+  is_restart = must_restart or before.is_discontinuity(step.to)
   @is_stuck() == (verdict is :stuck(_))
     and not @is_searching()
     and @has_same_bounds(before)
@@ -201,9 +222,10 @@ pub spec fn Controller.follows(
       if @suspects(component) { before.suspects(component) or names(verdict, component) }
     })
     and match verdict {
-      :accepted(_) => @position() == step.to
+      :accepted(worst) => @position() == step.to
         and @covered() == before.covered() + step.ticks()
-        and if must_restart or before.is_discontinuity(step.to) {
+        and identical(@pace, pace_after(before.pace, step, worst, is_restart))
+        and if is_restart {
           @is_cautious() and @ceiling() == min(@max_step(), max(@first_step(), @min_step()))
         } else {
           @lowest() >= before.lowest() and @ceiling() == @max_step()
@@ -217,11 +239,13 @@ pub spec fn Controller.follows(
     }
 }
 
-// The pace after an accepted step depends on just these, whichever way the step was judged.
-fn pace_after(take before: Pace, step: Step, worst: Reading, is_discontinuity: Bool) -> Pace {
-  before.note_accepted(step.ticks(), worst)
-  if is_discontinuity { before.restart() }
-  before
+// The pace after an accepted step depends on just these, whichever way the step was judged. It
+// models `accept`, which mustn't call it.
+spec fn pace_after(before: Pace, step: Step, worst: Reading, is_restart: Bool) -> Pace {
+  var after = before
+  after.note_accepted(step.ticks(), worst)
+  if is_restart { after.restart() }
+  after
 }
 
 // What setting a trial aside does to the run.
