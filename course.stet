@@ -77,23 +77,23 @@ pub fn Course.advance(edit self, to: Int) -> StopKind? {
   @stops.remove(to)
 }
 
-// Divides a distance into as few steps as `longest` allows, as equal as whole ticks can be, and
+// Divides a distance into as few steps as `allowed` permits, as equal as whole ticks can be, and
 // returns the first one's length. Going at full length instead could leave a sliver before the
 // stop.
-pub fn even_step(distance: Int, longest: Int) -> Int {
-  proved require distance >= 1, longest >= 1
+pub fn even_step(distance: Int, allowed: Int) -> Int {
+  proved require distance >= 1, allowed >= 1
 
-  claim 1 <= result <= min(distance, longest)
-  claim (result == distance) == (distance <= longest)
+  claim 1 <= result <= min(distance, allowed)
+  claim (result == distance) == (distance <= allowed)
 
   // A step that doesn't land is over half of what's allowed, and leaves about as much again.
-  claim if result < distance { 2 * result > longest and distance - result >= result - 1 }
+  claim if result < distance { 2 * result > allowed and distance - result >= result - 1 }
 
   // What's left takes one step fewer, so evening out costs no extra step.
-  claim (distance - result).ceil_div(longest) == distance.ceil_div(longest) - 1
+  claim (distance - result).ceil_div(allowed) == distance.ceil_div(allowed) - 1
 
   // The step is an equal share of the distance, rounded up.
-  claim (result - 1) * distance.ceil_div(longest) < distance <= result * distance.ceil_div(longest)
+  claim (result - 1) * distance.ceil_div(allowed) < distance <= result * distance.ceil_div(allowed)
 
-  distance.ceil_div(distance.ceil_div(longest))
+  distance.ceil_div(distance.ceil_div(allowed))
 }

@@ -1,8 +1,8 @@
-// The lengths of the steps that cover a course, if `longest` never changes.
-fn walk(take course: Course, longest: Int) -> List<Int> {
+// The lengths of the steps that cover a course, if `allowed` never changes.
+fn walk(take course: Course, allowed: Int) -> List<Int> {
   var lengths = List<Int>()
   while course.position < course.end {
-    length = even_step(course.next_stop() - course.position, longest)
+    length = even_step(course.next_stop() - course.position, allowed)
     _ = course.advance(course.position + length)
     lengths.push(length)
   }
@@ -18,9 +18,9 @@ test "the last steps share the distance, and leave no sliver" {
 
 test "evening out costs no extra step, and the steps differ by a tick at most" {
   for distance in 1..=120 {
-    for longest in 1..=40 {
-      lengths = walk(Course.new(0, distance), longest)
-      expect lengths.size == (distance + longest - 1) / longest
+    for allowed in 1..=40 {
+      lengths = walk(Course.new(0, distance), allowed)
+      expect lengths.size == (distance + allowed - 1) / allowed
       expect lengths.sum() == distance
       expect lengths.all(length => 0 <= lengths[0] - length <= 1)
     }

@@ -57,31 +57,37 @@ const no_brake = Brake { steps: 0, growth: 1.0, reason: :growth }
 // retry has to stay shorter than the rejected step, and the step from a discontinuity has to stay
 // short.
 pub data Ceiling {
-  ticks: Int,
-  instead: Int,  // The length that's allowed if the caller asks for more.
-  reason: Limit,
+  most_settable: Int,
+  fallback: Int,  // The allowed length, if the caller asks for more than that.
+  reason: Limit,  // And its limit.
 }
 
-fn Ceiling.at(ticks: Int, reason: Limit) -> Ceiling { Ceiling { ticks, instead: ticks, reason } }
+fn Ceiling.at(ticks: Int, reason: Limit) -> Ceiling {
+  Ceiling { most_settable: ticks, fallback: ticks, reason }
+}
 
 spec fn Ceiling.suits(self, settings: Settings) -> Bool {
-  settings.min_step <= @instead <= @ticks
+  settings.min_step <= @fallback <= @most_settable
     and @reason is not :stop | :event
-    and if @ticks == settings.max_step { @instead == @ticks and @reason is :max_step }
+    and if @most_settable == settings.max_step {
+      @fallback == @most_settable and @reason is :max_step
+    }
 }
 
 pub type Pace {
   pub readonly settings: Settings,
-  pub readonly longest: Int,
-  pub readonly limit: Limit,
-  // `longest` before it was rounded down. Without the fraction, a step of one tick couldn't grow
+  // README.md's "allowed length": the most that the next step may be, before it's evened out. The
+  // other lengths here only help to choose it.
+  pub readonly allowed: Int,
+  pub readonly limit: Limit,  // What keeps it from being more.
+  // `allowed` before it was rounded down. Without the fraction, a step of one tick couldn't grow
   // by less than double.
-  wanted: F64,
-  // The least that errors which pass can cut `longest` to. That's a tenth of the most that it has
+  unrounded: F64,
+  // The least that errors which pass can cut `allowed` to. That's a tenth of the most that it has
   // been since the start, a rejection, a restart or a length that was set, or min_step if that's
   // more.
-  pub readonly lowest: Int,
-  is_doubling: Bool,  // Since then, errors that passed have asked for less than `lowest`.
+  pub readonly least_allowed: Int,
+  is_doubling: Bool,  // Since then, errors that passed have asked for less than `least_allowed`.
   history: History,
   brake: Brake,
   pub readonly ceiling: Ceiling,
@@ -89,11 +95,12 @@ pub type Pace {
   // long to restart with.
   pub readonly is_fresh: Bool,
 }
-  claim 1 <= @settings.min_step <= @lowest <= @longest <= @ceiling.ticks <= @settings.max_step
+  claim 1 <= @settings.min_step <= @least_allowed <= @allowed
+  claim @allowed <= @ceiling.most_settable <= @settings.max_step
   claim @ceiling.suits(@settings)
-  claim @longest <= 10 * @lowest
+  claim @allowed <= 10 * @least_allowed
   // This is why a restart can leave a fresh run's length alone.
-  claim if @is_fresh { @longest <= max(@settings.first_step, @settings.min_step) }
+  claim if @is_fresh { @allowed <= max(@settings.first_step, @settings.min_step) }
   // Only the controller knows of stops and events.
   claim @limit is not :stop | :event and @brake.reason is not :stop | :event
 
@@ -111,8 +118,8 @@ pub spec fn Pace.has_forgotten(self) -> Bool {
   identical(@history, History.new())
     and not @is_doubling
     and @brake.steps == 0
-    and identical(@wanted, F64(@longest))
-    and @lowest == max(@longest.ceil_div(10), @settings.min_step)
+    and identical(@unrounded, F64(@allowed))
+    and @least_allowed == max(@allowed.ceil_div(10), @settings.min_step)
 }
 
 pub fn Pace.new(settings: Settings) -> Pace {
@@ -123,31 +130,31 @@ pub fn Pace.new(settings: Settings) -> Pace {
   claim identical(result.ceiling, Ceiling.at(settings.max_step, :max_step))
   claim every component: Size { not result.suspects(component) }
 
-  longest = settings.first_step.clamp(settings.min_step, settings.max_step)
-  limit: Limit = if settings.first_step > longest { :max_step } else { :first_step }
+  allowed = settings.first_step.clamp(settings.min_step, settings.max_step)
+  limit: Limit = if settings.first_step > allowed { :max_step } else { :first_step }
   ceiling = Ceiling.at(settings.max_step, :max_step)
-  Pace.starting_at(settings, longest, limit, ceiling, is_fresh: true)
+  Pace.starting_at(settings, allowed, limit, ceiling, is_fresh: true)
 }
 
 // A pace that has learned nothing from any step.
 fn Pace.starting_at(
   settings: Settings,
-  longest: Int,
+  allowed: Int,
   limit: Limit,
   ceiling: Ceiling,
   is_fresh: Bool,
 ) -> Pace {
-  proved require 1 <= settings.min_step <= longest <= ceiling.ticks <= settings.max_step
+  proved require 1 <= settings.min_step <= allowed <= ceiling.most_settable <= settings.max_step
   proved require ceiling.suits(settings)
-  proved require not is_fresh or longest <= max(settings.first_step, settings.min_step)
+  proved require not is_fresh or allowed <= max(settings.first_step, settings.min_step)
   proved require limit is not :stop | :event
 
   Pace {
     settings,
-    longest,
+    allowed,
     limit,
-    wanted: F64(longest),
-    lowest: max(longest.ceil_div(deepest_fall), settings.min_step),
+    unrounded: F64(allowed),
+    least_allowed: max(allowed.ceil_div(deepest_fall), settings.min_step),
     is_doubling: false,
     history: History.new(),
     brake: no_brake,
@@ -160,7 +167,7 @@ pub fn Pace.note_accepted(edit self, ticks: Int, worst: Reading) {
   claim identical(@settings, old @settings)
   claim not @is_fresh
   claim identical(@ceiling, Ceiling.at(@settings.max_step, :max_step))
-  claim @lowest >= old @lowest
+  claim @least_allowed >= old @least_allowed
   claim every component: Size {
     if @suspects(component) {
       (old self).suspects(component) or component == worst.component
@@ -172,12 +179,12 @@ pub fn Pace.note_accepted(edit self, ticks: Int, worst: Reading) {
 
   // The error of a step that a stop cut this short may be all rounding noise, and scaling that up
   // to the full length would make the run crawl.
-  if ticks <= @longest / 2 { return }
+  if ticks <= @allowed / 2 { return }
 
-  // The filter is told of the length that was wanted, and not the one that was evened out or
-  // rounded, so that it doesn't take the approach to a stop for a trend.
-  headroom = (@ideal_length(ticks, worst) / @wanted).clamp(min_headroom, max_headroom)
-  var factor = @history.add(@settings.filter, @wanted, headroom)
+  // The filter is told of the unrounded length, and not the one that was evened out,
+  // so that it doesn't take the approach to a stop for a trend.
+  headroom = (@ideal_length(ticks, worst) / @unrounded).clamp(min_headroom, max_headroom)
+  var factor = @history.add(@settings.filter, @unrounded, headroom)
   var growth = @settings.max_growth, growth_limit = Limit.growth
   if @brake.steps > 0 {
     @brake.steps -= 1
@@ -191,13 +198,13 @@ pub fn Pace.note_accepted(edit self, ticks: Int, worst: Reading) {
   // The length stays as it is, and so does what limited it.
   if headroom == max_headroom and factor <= 1.0 and not @is_doubling { return }
 
-  if factor < 1.0 and (@wanted * max(factor, sharpest_cut)).to_int_clamped() < @lowest {
+  if factor < 1.0 and (@unrounded * max(factor, sharpest_cut)).to_int_clamped() < @least_allowed {
     @is_doubling = true
   }
 
   if @is_doubling { factor = doubling }
-  @aim_for(@wanted * factor.clamp(sharpest_cut, growth), @lowest, @settings.max_step)
-  @limit = if @longest == @settings.max_step {
+  @aim_for(@unrounded * factor.clamp(sharpest_cut, growth), @least_allowed, @settings.max_step)
+  @limit = if @allowed == @settings.max_step {
     :max_step
   } else if factor > growth {
     growth_limit
@@ -209,10 +216,10 @@ pub fn Pace.note_accepted(edit self, ticks: Int, worst: Reading) {
 }
 
 pub fn Pace.note_rejected(edit self, ticks: Int, cause: Cause) {
-  proved require @settings.min_step < ticks <= @longest
+  proved require @settings.min_step < ticks <= @allowed
 
   claim identical(@settings, old @settings)
-  claim @longest < ticks and @ceiling.ticks == ticks - 1
+  claim @allowed < ticks and @ceiling.most_settable == ticks - 1
   claim @is_fresh == old @is_fresh
   claim every component: Size { @suspects(component) == blames(cause, component) }
 
@@ -244,43 +251,44 @@ pub fn Pace.note_rejected(edit self, ticks: Int, cause: Cause) {
 
   // A caller who asks for too much gets the usual retry. With the longest that's possible, one who
   // kept on asking would be rejected once for each tick.
-  @ceiling = Ceiling { ticks: ticks - 1, instead: @longest, reason: @limit }
+  @ceiling = Ceiling { most_settable: ticks - 1, fallback: @allowed, reason: @limit }
 }
 
 // Forgets what the errors have shown, and goes on with a fraction of the length that was allowed.
 // Nothing more is known than at the start, so the step is no longer than the first one either.
 pub fn Pace.restart(edit self) {
   claim identical(@settings, old @settings)
-  claim @longest <= old @longest
-  claim @ceiling.ticks == min(old @ceiling.ticks, max(@settings.first_step, @settings.min_step))
+  claim @allowed <= old @allowed
+  claim @ceiling.most_settable
+    == min(old @ceiling.most_settable, max(@settings.first_step, @settings.min_step))
   claim @is_fresh
   claim if old @is_fresh {
     identical(self, Pace { ..old self, ceiling: @ceiling })
   } else {
-    @longest == max(min(old @longest / 10, @settings.first_step), @settings.min_step)
+    @allowed == max(min(old @allowed / 10, @settings.first_step), @settings.min_step)
       and @limit is :restart
   }
 
   // Several events at one tick are one discontinuity.
   if not @is_fresh {
-    longest = max(min(@longest / restart_divisor, @settings.first_step), @settings.min_step)
-    self = Pace.starting_at(@settings, longest, :restart, @ceiling, is_fresh: true)
+    allowed = max(min(@allowed / restart_divisor, @settings.first_step), @settings.min_step)
+    self = Pace.starting_at(@settings, allowed, :restart, @ceiling, is_fresh: true)
   }
 
   cautious = max(@settings.first_step, @settings.min_step)
-  if cautious < @ceiling.ticks { @ceiling = Ceiling.at(cautious, :restart) }
+  if cautious < @ceiling.most_settable { @ceiling = Ceiling.at(cautious, :restart) }
 }
 
 // Forgets what the errors have shown, and goes on with the caller's length.
 pub fn Pace.set_length(edit self, ticks: Int) {
-  (longest, limit) = if ticks > @ceiling.ticks {
-    (@ceiling.instead, @ceiling.reason)
+  (allowed, limit) = if ticks > @ceiling.most_settable {
+    (@ceiling.fallback, @ceiling.reason)
   } else {
     (max(ticks, @settings.min_step), Limit.chosen)
   }
 
-  is_fresh = @is_fresh and longest <= max(@settings.first_step, @settings.min_step)
-  self = Pace.starting_at(@settings, longest, limit, @ceiling, is_fresh)
+  is_fresh = @is_fresh and allowed <= max(@settings.first_step, @settings.min_step)
+  self = Pace.starting_at(@settings, allowed, limit, @ceiling, is_fresh)
 }
 
 // The length that would have met the tolerance with the margin that `safety` asks for. It's
@@ -291,13 +299,13 @@ fn Pace.ideal_length(self, ticks: Int, worst: Reading) -> F64 {
 
 // Later errors that pass can't cut the length to under `at_least` either.
 fn Pace.aim_for(edit self, length: F64, at_least: Int, at_most: Int) {
-  proved require @settings.min_step <= at_least <= at_most <= @ceiling.ticks
-  proved require not @is_fresh or at_most <= @longest
+  proved require @settings.min_step <= at_least <= at_most <= @ceiling.most_settable
+  proved require not @is_fresh or at_most <= @allowed
 
   claim identical(@settings, old @settings)
-  claim at_least <= @lowest and @longest <= at_most
+  claim at_least <= @least_allowed and @allowed <= at_most
 
-  @longest = length.to_int_clamped(at_least, at_most)
-  @wanted = min(max(length, F64(at_least)), F64(at_most))
-  @lowest = max(@longest.ceil_div(deepest_fall), at_least)
+  @allowed = length.to_int_clamped(at_least, at_most)
+  @unrounded = min(max(length, F64(at_least)), F64(at_most))
+  @least_allowed = max(@allowed.ceil_div(deepest_fall), at_least)
 }

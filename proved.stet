@@ -148,13 +148,13 @@ pub fn pass_steps(edit run: Controller, until: Int, actions: [Action]) {
     if (old run).is_discontinuity(tick) { tick > until }
   }
 
-  claim if is_smooth { 10 * run.longest() >= old run.longest() }
+  claim if is_smooth { 10 * run.allowed() >= old run.allowed() }
 
   if run.position() > until { return }
   for action in actions {
     invariant run.position() <= until
     invariant if is_smooth {
-      run.lowest() >= old run.lowest() and every tick: Int {
+      run.least_allowed() >= old run.least_allowed() and every tick: Int {
         if run.is_discontinuity(tick) { tick > until }
       }
     }
@@ -190,7 +190,7 @@ pub fn pass_steps(edit run: Controller, until: Int, actions: [Action]) {
 // Sets a length while a step is held, and returns whether that step is then refused. That's so
 // exactly if it's longer than the new length.
 pub fn is_stale_after_setting(edit run: Controller, held: Step, ticks: Int) -> Bool {
-  claim if succeeds and (old run).fits(held) { result == (held.ticks() > run.longest()) }
+  claim if succeeds and (old run).fits(held) { result == (held.ticks() > run.allowed()) }
 
   run.set_length(ticks)
   var trial = copy run
@@ -235,7 +235,7 @@ pub fn runs_without_and_with_restart(
   is_known_ahead: Bool,
 ) -> (Controller, Controller)? {
   claim if succeeds and result is some((usual, cautious)) and not run.is_discontinuity(step.to) {
-    cautious.longest() == max(min(usual.longest() / 10, run.first_step()), run.min_step())
+    cautious.allowed() == max(min(usual.allowed() / 10, run.first_step()), run.min_step())
   }
 
   var plain = copy run
@@ -254,7 +254,7 @@ pub fn restarts_without_and_with_stop(
   stop: Int,
 ) -> (Controller, Controller)? {
   claim if succeeds and result is some((without, crowded)) and stop > step.to {
-    without.longest() == crowded.longest()
+    without.allowed() == crowded.allowed()
   }
 
   var near = copy run

@@ -109,7 +109,7 @@ pub type Controller { course: Course, pace: Pace, stuck: Stuck?, search: Search?
   // A search stays within a step that the run could take.
   claim if @search is some(search) {
     @stuck is none
-      and search.crossed.ticks <= min(@pace.longest, @course.next_stop() - @course.position)
+      and search.crossed.ticks <= min(@pace.allowed, @course.next_stop() - @course.position)
   }
 
 pub fn Controller.new(start: Int, end: Int, settings: Settings) -> Controller fails Misuse {
@@ -221,9 +221,9 @@ pub fn Controller.set_length(edit self, ticks: Int) fails Misuse {
   }
 
   // It's the length that was asked for, unless a rejection or a discontinuity rules that out.
-  claim @longest() <= @ceiling() <= @max_step()
+  claim @allowed() <= @ceiling() <= @max_step()
   claim if succeeds and min(ticks, @max_step()) <= @ceiling() {
-    @longest() == ticks.clamp(@min_step(), @max_step())
+    @allowed() == ticks.clamp(@min_step(), @max_step())
       and if ticks > @max_step() { @pace.limit is :max_step } else { @pace.limit is :chosen }
   }
 
@@ -244,7 +244,7 @@ pub fn Controller.next_step(self) -> Step? fails Stuck {
 
   claim if succeeds and result is some(step) {
     (step.limit is :stop)
-      == (step.ends_at_stop and step.ticks() < @longest() and not @is_searching())
+      == (step.ends_at_stop and step.ticks() < @allowed() and not @is_searching())
   }
 
   claim if succeeds and result is some(step) and step.limit is :component(component) {
@@ -265,9 +265,9 @@ pub fn Controller.next_step(self) -> Step? fails Stuck {
     }
   }
 
-  to = from + even_step(stop - from, @pace.longest)
+  to = from + even_step(stop - from, @pace.allowed)
   ends_at_stop = to == stop
-  is_cut_short = ends_at_stop and to - from < @pace.longest
+  is_cut_short = ends_at_stop and to - from < @pace.allowed
   Step { from, to, ends_at_stop, limit: if is_cut_short { :stop } else { @pace.limit } }
 }
 

@@ -21,20 +21,20 @@ pub spec fn Controller.is_discontinuity(self, tick: Int) -> Bool { @course.is_di
 
 // Lengths, and what limits them.
 
-// No step that's longer than this is offered or judged.
-pub spec fn Controller.longest(self) -> Int { @pace.longest }
+// The allowed length. No step that's longer is offered or judged.
+pub spec fn Controller.allowed(self) -> Int { @pace.allowed }
 
-// Short of a rejection, a restart or a length that's set, `longest` never falls under this, which
+// Short of a rejection, a restart or a length that's set, `allowed` never falls under this, which
 // is a tenth of it or more.
-pub spec fn Controller.lowest(self) -> Int { @pace.lowest }
+pub spec fn Controller.least_allowed(self) -> Int { @pace.least_allowed }
 
-// Until a step is accepted, `longest` is never over this, whatever length is set. It's max_step,
+// Until a step is accepted, `allowed` is never over this, whatever length is set. It's max_step,
 // unless a step from this position was rejected or the run is on a discontinuity.
-pub spec fn Controller.ceiling(self) -> Int { @pace.ceiling.ticks }
+pub spec fn Controller.ceiling(self) -> Int { @pace.ceiling.most_settable }
 
 // The run allows no longer a step than it did at its start, whatever length is set.
 pub spec fn Controller.is_cautious(self) -> Bool {
-  @longest() <= @ceiling() <= max(@first_step(), @min_step())
+  @allowed() <= @ceiling() <= max(@first_step(), @min_step())
 }
 
 // Since the start or the last restart, no step has been accepted, and no length has been set that's
@@ -74,7 +74,7 @@ pub spec fn Controller.fits(self, step: Step) -> Bool {
   not @is_stuck()
     and step.from == @position()
     and step.to <= @end()
-    and step.ticks() <= min(@longest(), @max_step())
+    and step.ticks() <= min(@allowed(), @max_step())
     and step.ends_at_stop == @is_stop(step.to)
     and (step.limit is :event) == @is_searching()
     and (@search is not some(search) or step.ticks() == search.next)
@@ -90,7 +90,7 @@ pub spec fn Controller.fits(self, step: Step) -> Bool {
 // divided into as few steps as the allowed length permits.
 pub spec fn Controller.is_even(self, step: Step) -> Bool {
   distance = @course.next_stop() - @position()
-  steps = distance.ceil_div(@longest())
+  steps = distance.ceil_div(@allowed())
   (step.ticks() - 1) * steps < distance <= step.ticks() * steps
 }
 
@@ -162,7 +162,9 @@ pub spec fn Controller.has_same_place(self, before: Controller) -> Bool {
 }
 
 pub spec fn Controller.has_same_lengths(self, before: Controller) -> Bool {
-  @longest() == before.longest() and @lowest() == before.lowest() and @ceiling() == before.ceiling()
+  @allowed() == before.allowed()
+    and @least_allowed() == before.least_allowed()
+    and @ceiling() == before.ceiling()
 }
 
 pub spec fn Controller.has_same_search(self, before: Controller) -> Bool {
@@ -171,7 +173,7 @@ pub spec fn Controller.has_same_search(self, before: Controller) -> Bool {
 
 // No longer a step is allowed than before, and no longer a length can be set.
 pub spec fn Controller.allows_no_more_than(self, before: Controller) -> Bool {
-  @longest() <= before.longest() and @ceiling() <= before.ceiling()
+  @allowed() <= before.allowed() and @ceiling() <= before.ceiling()
 }
 
 // The runs have the same stops ahead, and have learned the same from their errors.
@@ -228,11 +230,11 @@ pub spec fn Controller.follows(
         and if is_restart {
           @is_cautious() and @ceiling() == min(@max_step(), max(@first_step(), @min_step()))
         } else {
-          @lowest() >= before.lowest() and @ceiling() == @max_step()
+          @least_allowed() >= before.least_allowed() and @ceiling() == @max_step()
         }
       :rejected(_) => @has_same_place(before)
         and @allows_no_more_than(before)
-        and @longest() <= @ceiling() == step.ticks() - 1
+        and @allowed() <= @ceiling() == step.ticks() - 1
       :stuck(_) => @has_same_place(before)
         and @allows_no_more_than(before)
         and step.ticks() <= before.min_step()

@@ -20,7 +20,7 @@ fn Controller.allows(self, step: Step) -> Bool {
   stop = @course.next_stop()
   @stuck is none
     and step.from == @course.position
-    and step.ticks() <= @pace.longest
+    and step.ticks() <= @pace.allowed
     and (step.limit is :event) == (@search is not none)
     and (@search is not some(search) or step.ticks() == search.next)
     and if step.ends_at_stop {
