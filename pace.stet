@@ -91,16 +91,16 @@ pub type Pace {
   history: History,
   brake: Brake,
   pub readonly ceiling: Ceiling,
-  // Since the start or a restart, no step has been accepted, and no length has been set that's too
-  // long to restart with.
-  pub readonly is_fresh: Bool,
+  // Whether a restart would cut the length and forget the errors. It would if a step has been
+  // accepted since the start or the last restart, or a length has been set that's too long for one.
+  pub readonly restart_takes_effect: Bool,
 }
   claim 1 <= @settings.min_step <= @least_allowed <= @allowed
   claim @allowed <= @ceiling.most_settable <= @settings.max_step
   claim @ceiling.suits(@settings)
   claim @allowed <= 10 * @least_allowed
-  // This is why a restart can leave a fresh run's length alone.
-  claim if @is_fresh { @allowed <= max(@settings.first_step, @settings.min_step) }
+  // A restart only leaves a length alone that's short enough already.
+  claim @restart_takes_effect or @allowed <= max(@settings.first_step, @settings.min_step)
   // Only the controller knows of stops and events.
   claim @limit is not :stop | :event and @brake.reason is not :stop | :event
 
@@ -126,14 +126,14 @@ pub fn Pace.new(settings: Settings) -> Pace {
   proved require 1 <= settings.min_step <= settings.max_step
 
   claim identical(result.settings, settings)
-  claim result.is_fresh
+  claim not result.restart_takes_effect
   claim identical(result.ceiling, Ceiling.at(settings.max_step, :max_step))
   claim every component: Size { not result.suspects(component) }
 
   allowed = settings.first_step.clamp(settings.min_step, settings.max_step)
   limit: Limit = if settings.first_step > allowed { :max_step } else { :first_step }
   ceiling = Ceiling.at(settings.max_step, :max_step)
-  Pace.starting_at(settings, allowed, limit, ceiling, is_fresh: true)
+  Pace.starting_at(settings, allowed, limit, ceiling, restart_takes_effect: false)
 }
 
 // A pace that has learned nothing from any step.
@@ -142,11 +142,11 @@ fn Pace.starting_at(
   allowed: Int,
   limit: Limit,
   ceiling: Ceiling,
-  is_fresh: Bool,
+  restart_takes_effect: Bool,
 ) -> Pace {
   proved require 1 <= settings.min_step <= allowed <= ceiling.most_settable <= settings.max_step
   proved require ceiling.suits(settings)
-  proved require not is_fresh or allowed <= max(settings.first_step, settings.min_step)
+  proved require restart_takes_effect or allowed <= max(settings.first_step, settings.min_step)
   proved require limit is not :stop | :event
 
   Pace {
@@ -159,13 +159,13 @@ fn Pace.starting_at(
     history: History.new(),
     brake: no_brake,
     ceiling,
-    is_fresh,
+    restart_takes_effect,
   }
 }
 
 pub fn Pace.note_accepted(edit self, ticks: Int, worst: Reading) {
   claim identical(@settings, old @settings)
-  claim not @is_fresh
+  claim @restart_takes_effect
   claim identical(@ceiling, Ceiling.at(@settings.max_step, :max_step))
   claim @least_allowed >= old @least_allowed
   claim every component: Size {
@@ -174,7 +174,7 @@ pub fn Pace.note_accepted(edit self, ticks: Int, worst: Reading) {
     }
   }
 
-  @is_fresh = false
+  @restart_takes_effect = true
   @ceiling = Ceiling.at(@settings.max_step, :max_step)
 
   // The error of a step that a stop cut this short may be all rounding noise, and scaling that up
@@ -220,7 +220,7 @@ pub fn Pace.note_rejected(edit self, ticks: Int, cause: Cause) {
 
   claim identical(@settings, old @settings)
   claim @allowed < ticks and @ceiling.most_settable == ticks - 1
-  claim @is_fresh == old @is_fresh
+  claim @restart_takes_effect == old @restart_takes_effect
   claim every component: Size { @suspects(component) == blames(cause, component) }
 
   @limit = match cause {
@@ -261,23 +261,26 @@ pub fn Pace.restart(edit self) {
   claim @allowed <= old @allowed
   claim @ceiling.most_settable
     == min(old @ceiling.most_settable, max(@settings.first_step, @settings.min_step))
-  claim @is_fresh
-  claim if old @is_fresh {
-    identical(self, Pace { ..old self, ceiling: @ceiling })
-  } else {
+  claim not @restart_takes_effect
+  claim if old @restart_takes_effect {
     @allowed == max(min(old @allowed / 10, @settings.first_step), @settings.min_step)
       and @limit is :restart
+  } else {
+    identical(self, Pace { ..old self, ceiling: @ceiling })
   }
 
   // Several events at one tick are one discontinuity.
-  if not @is_fresh {
+  if @restart_takes_effect {
     allowed = max(min(@allowed / restart_divisor, @settings.first_step), @settings.min_step)
-    self = Pace.starting_at(@settings, allowed, :restart, @ceiling, is_fresh: true)
+    self = Pace.starting_at(@settings, allowed, :restart, @ceiling, restart_takes_effect: false)
   }
 
-  cautious = max(@settings.first_step, @settings.min_step)
-  if cautious < @ceiling.most_settable { @ceiling = Ceiling.at(cautious, :restart) }
+  most = most_after_restart(@settings)
+  if most < @ceiling.most_settable { @ceiling = Ceiling.at(most, :restart) }
 }
+
+// The longest that a step from a discontinuity may be.
+fn most_after_restart(settings: Settings) -> Int { max(settings.first_step, settings.min_step) }
 
 // Forgets what the errors have shown, and goes on with the caller's length.
 pub fn Pace.set_length(edit self, ticks: Int) {
@@ -287,8 +290,8 @@ pub fn Pace.set_length(edit self, ticks: Int) {
     (max(ticks, @settings.min_step), Limit.chosen)
   }
 
-  is_fresh = @is_fresh and allowed <= max(@settings.first_step, @settings.min_step)
-  self = Pace.starting_at(@settings, allowed, limit, @ceiling, is_fresh)
+  restart_takes_effect = @restart_takes_effect or allowed > most_after_restart(@settings)
+  self = Pace.starting_at(@settings, allowed, limit, @ceiling, restart_takes_effect)
 }
 
 // The length that would have met the tolerance with the margin that `safety` asks for. It's
@@ -300,7 +303,7 @@ fn Pace.ideal_length(self, ticks: Int, worst: Reading) -> F64 {
 // Later errors that pass can't cut the length to under `at_least` either.
 fn Pace.aim_for(edit self, length: F64, at_least: Int, at_most: Int) {
   proved require @settings.min_step <= at_least <= at_most <= @ceiling.most_settable
-  proved require not @is_fresh or at_most <= @allowed
+  proved require @restart_takes_effect or at_most <= @allowed
 
   claim identical(@settings, old @settings)
   claim at_least <= @least_allowed and @allowed <= at_most

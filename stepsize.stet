@@ -191,7 +191,7 @@ pub fn Controller.add_discontinuity(edit self, tick: Int) fails Misuse {
   }
 
   claim if (old self).is_inside_search(tick)
-      or (tick == @position() and not (old self).is_fresh()) {
+      or (tick == @position() and (old self).restart_takes_effect()) {
     not @is_searching()
   } else {
     @has_same_search(old self)
@@ -201,7 +201,7 @@ pub fn Controller.add_discontinuity(edit self, tick: Int) fails Misuse {
   if tick > @course.position {
     @add_ahead(tick, :discontinuity)
   } else {
-    if not @pace.is_fresh { @search = none }  // A fresh run keeps its length.
+    if @pace.restart_takes_effect { @search = none }
     @pace.restart()
   }
 }

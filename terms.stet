@@ -37,9 +37,9 @@ pub spec fn Controller.is_cautious(self) -> Bool {
   @allowed() <= @ceiling() <= max(@first_step(), @min_step())
 }
 
-// Since the start or the last restart, no step has been accepted, and no length has been set that's
-// too long to restart with.
-pub spec fn Controller.is_fresh(self) -> Bool { @pace.is_fresh }
+// Whether a restart here would cut the allowed length and end a search. It wouldn't if the run has
+// only just started or restarted, unless too long a length has been set since.
+pub spec fn Controller.restart_takes_effect(self) -> Bool { @pace.restart_takes_effect }
 
 // Whether a step's limit could name this component before another verdict has.
 pub spec fn Controller.suspects(self, component: Size) -> Bool { @pace.suspects(component) }
