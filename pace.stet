@@ -48,6 +48,9 @@ pub type Limit =
   | stop   // A stop, or the end, is nearer than a full step.
   | event  // The step is a trial in the search for an event.
 
+// What to multiply the allowed length by, and what limits it if that's done.
+type Change { factor: F64, reason: Limit }
+
 // Holds growth back for a number of accepted steps after a rejection.
 type Brake { steps: Size, growth: F64, reason: Limit }
 
@@ -177,41 +180,65 @@ pub fn Pace.note_accepted(edit self, ticks: Int, worst: Reading) {
   @restart_takes_effect = true
   @ceiling = Ceiling.at(@settings.max_step, :max_step)
 
-  // The error of a step that a stop cut this short may be all rounding noise, and scaling that up
-  // to the full length would make the run crawl.
-  if ticks <= @allowed / 2 { return }
+  // The error of a step that a stop cut to half or less may be all rounding noise, and scaling that
+  // up to the full length would make the run crawl.
+  if ticks > @allowed / 2 { @learn_from(ticks, worst) }
+}
 
-  // The filter is told of the unrounded length, and not the one that was evened out,
-  // so that it doesn't take the approach to a stop for a trend.
+// Lets an accepted step's error choose the next length.
+fn Pace.learn_from(edit self, ticks: Int, worst: Reading) {
+  proved require @restart_takes_effect, @ceiling.most_settable == @settings.max_step
+
+  // The filter is told of the unrounded length, and not the one that was evened out, so that it
+  // doesn't take the approach to a stop for a trend.
   headroom = (@ideal_length(ticks, worst) / @unrounded).clamp(min_headroom, max_headroom)
-  var factor = @history.add(@settings.filter, @unrounded, headroom)
-  var growth = @settings.max_growth, growth_limit = Limit.growth
-  if @brake.steps > 0 {
-    @brake.steps -= 1
-    if @brake.growth < growth {
-      growth = @brake.growth
-      growth_limit = @brake.reason
-    }
+  factor = @history.add(@settings.filter, @unrounded, headroom)
+  is_negligible = headroom == max_headroom
+  if not is_negligible and @would_fall_too_far(factor) { @is_doubling = true }
+  if @wanted_change(factor, is_negligible, worst) is some(change) { @apply(change) }
+  if @brake.steps > 0 { @brake.steps -= 1 }
+}
+
+fn Pace.would_fall_too_far(self, factor: F64) -> Bool {
+  factor < 1.0 and (@unrounded * max(factor, sharpest_cut)).to_int_clamped() < @least_allowed
+}
+
+// What comes of the filter's factor. None leaves the length as it is, and what limited it too.
+fn Pace.wanted_change(self, factor: F64, is_negligible: Bool, worst: Reading) -> Change? {
+  if @is_doubling {
+    Change { factor: doubling, reason: :growth }
+  } else if not is_negligible {
+    Change { factor, reason: :component(worst.component) }
+  } else if factor <= 1.0 {
+    // The filter may still see a downward trend, but so small an error is no reason to follow.
+    none
+  } else {
+    Change { factor, reason: :growth }
   }
+}
 
-  // The filter may still see a downward trend, but an error this small is no reason to follow it.
-  // The length stays as it is, and so does what limited it.
-  if headroom == max_headroom and factor <= 1.0 and not @is_doubling { return }
+// Makes as much of a change as the bounds allow. If one of them cuts it short, that's the limit.
+fn Pace.apply(edit self, change: Change) {
+  proved require @restart_takes_effect, @ceiling.most_settable == @settings.max_step
+  proved require change.reason is not :stop | :event
 
-  if factor < 1.0 and (@unrounded * max(factor, sharpest_cut)).to_int_clamped() < @least_allowed {
-    @is_doubling = true
-  }
-
-  if @is_doubling { factor = doubling }
-  @aim_for(@unrounded * factor.clamp(sharpest_cut, growth), @least_allowed, @settings.max_step)
+  most = @most_growth()
+  length = @unrounded * change.factor.clamp(sharpest_cut, most.factor)
+  @aim_for(length, @least_allowed, @settings.max_step)
   @limit = if @allowed == @settings.max_step {
     :max_step
-  } else if factor > growth {
-    growth_limit
-  } else if headroom == max_headroom or @is_doubling {
-    :growth
+  } else if change.factor > most.factor {
+    most.reason
   } else {
-    :component(worst.component)
+    change.reason
+  }
+}
+
+fn Pace.most_growth(self) -> Change {
+  if @brake.steps > 0 and @brake.growth < @settings.max_growth {
+    Change { factor: @brake.growth, reason: @brake.reason }
+  } else {
+    Change { factor: @settings.max_growth, reason: :growth }
   }
 }
 

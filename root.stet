@@ -18,31 +18,46 @@ const most_doubt = 0.7
 // A signal's value in one trial. The near one is at 0, and the far one at 1.
 pub data Point { at: F64, value: F64 }
 
-// The points are the near one, the far one, and then any outside those two, newest first. The
-// first of those lies behind the near one.
-pub fn guess(points: [Point]) -> F64 {
-  proved require points.size >= 2
+// A signal's values on each side of its root, and in the trial that was near before, if one was.
+pub data Samples { near: F64, far: F64, behind: Point? }
 
-  near = points[0].value
-  far = points[1].value
-  if points.get(2) is some(behind) {
+// Guesses how far the root is from near to far. `older` has any points from before `behind`, newest
+// first. They may lie outside either end.
+pub fn locate(samples: Samples, older: [Point]) -> F64 {
+  Samples { near, far, .. } = samples
+  if samples.behind is some(behind) {
     // The signal is flat here, perhaps from rounding close to its root. Nothing shows how far that
     // goes on, so try the geometric mean of the part that's known and the whole way.
     if near == behind.value { return min(behind.at.abs().sqrt(), 0.5) }
 
     if near != 0.0 and far != 0.0 {
-      scaled = points.map(point => Point { ..point, value: point.value / near })
-      return or_halfway(best_fit(scaled).fraction())
+      // Values are scaled to 1 at the near end, so that the signal's units don't matter.
+      fit = best_fit(
+        near: Point { at: 0.0, value: 1.0 },
+        far: Point { at: 1.0, value: far / near },
+        behind: behind.divided_by(near),
+        older: older.map(point => point.divided_by(near)),
+      )
+
+      return or_halfway(fit.fraction())
     }
   }
 
   or_halfway(1.0 / (1.0 - far / near))
 }
 
-// Ranks signals in the same three trials by how far from the near one their roots seem to be. The
-// order is exact for lines, even if each is multiplied by an exponential of its own.
-pub fn remoteness(near: F64, far: F64, behind: Point) -> F64 {
-  (near / far).abs().ln() - (near / behind.value).abs().ln() / behind.at
+fn Point.divided_by(self, scale: F64) -> Point { Point { ..self, value: @value / scale } }
+
+// Ranks signals in the same trials by how far from the near one their roots seem to be. With two
+// trials, that's the odds of a line's root.
+//
+// With three, the order is exact for any signals of the form c(r - x)e^(kx). If `behind` is at b,
+// which is under 0, the first term below comes to ln(r / (1 - r)) - k, and the second to
+// ln(r / (r - b)) / b - k. So c and k cancel out, and what's left grows with the root r.
+pub fn remoteness(samples: Samples) -> F64 {
+  odds = (samples.near / samples.far).abs()
+  behind = samples.behind else return odds
+  odds.ln() - (samples.near / behind.value).abs().ln() / behind.at
 }
 
 // Values that overflow give no guess.
@@ -68,15 +83,16 @@ fn Fit.fraction(self) -> F64 {
   1.0 / (1.0 + (move.copysign(@root) - @root).exp())
 }
 
-fn best_fit(points: [Point]) -> Fit {
-  proved require points.size >= 3
+fn best_fit(near: Point, far: Point, behind: Point, older: [Point]) -> Fit {
+  var points: List<Point> = [near, far, behind]
+  points.extend(older)
 
   // A curve through all the points is checked against one that leaves out the oldest. Two that
   // both left it out could agree, though it shows them to be wrong.
   var best = no_fit
   for kind in Kind.all {
-    check = if points.size == 3 {
-      by_line(points)
+    check = if older.is_empty() {
+      by_line(near, far)
     } else {
       by_curve(kind, points[..points.size - 1])
     }
@@ -84,19 +100,15 @@ fn best_fit(points: [Point]) -> Fit {
     best.consider(by_curve(kind, points), check)
   }
 
-  if points.size >= 4 {
-    best.consider(by_power(points[..3]), by_power([points[0], points[1], points[3]]))
+  if older.first() is some(other) {
+    best.consider(by_power(near, far, behind), by_power(near, far, other))
   }
 
   best
 }
 
 // Each `by_` function returns the log odds of its curve's root, or NaN if no such curve fits.
-fn by_line(points: [Point]) -> F64 {
-  proved require points.size >= 2
-
-  (points[0].value / points[1].value).abs().ln()
-}
+fn by_line(near: Point, far: Point) -> F64 { (near.value / far.value).abs().ln() }
 
 // Each kind of curve is a line through the root, multiplied by a polynomial or by e to one. The
 // second follows growth or decay, however steep it is.
@@ -121,15 +133,13 @@ fn by_curve(kind: Kind, points: [Point]) -> F64 {
 
 // A signal such as x^3 has no slope at its root, and other curves only creep up on that. So this
 // looks for an exponent that puts three points on a line.
-fn by_power(points: [Point]) -> F64 {
-  proved require points.size == 3
-
-  weighted = with_weights(points)
+fn by_power(near: Point, far: Point, third: Point) -> F64 {
+  weighted = with_weights([near, far, third])
   flattening = solve(1.0 / highest_power, 1.0, exponent => weighted.sum(((point, weight)) => {
     weight * point.value.abs().pow(exponent).copysign(point.value)
   }))
 
-  flattening * by_line(points)
+  flattening * by_line(near, far)
 }
 
 // The weights of a divided difference. With them, values at n points sum to zero exactly if
