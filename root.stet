@@ -155,6 +155,16 @@ fn with_weights(points: [Point]) -> List<(Point, F64)> {
   })
 }
 
+// This many halvings narrow the widest range, of twice `most_log_odds`, to a width of 1.
+const halving_rounds = 10
+
+// From there the Illinois method usually converges in under ten rounds. This bounds the cost when
+// it doesn't, since a rough root is still a guess.
+const most_rounds = 24
+
+// A few times the spacing of floats near 1. A smaller move than this is only rounding.
+const least_move = 1e-15
+
 // Returns where a function is zero, or NaN if it has the same sign at both ends.
 fn solve(low: F64, high: F64, value_at: fn(F64) -> F64) -> F64 {
   var older = Point { at: low, value: value_at(low) }
@@ -162,11 +172,11 @@ fn solve(low: F64, high: F64, value_at: fn(F64) -> F64) -> F64 {
   if not (older.value * newer.value.sign() < 0.0) { return F64.nan() }
 
   // Halving gets to where the function is nearly straight, and the Illinois method finishes.
-  for round in 0..24 {
-    is_halving = round < 10
+  for round in 0..most_rounds {
+    is_halving = round < halving_rounds
     share = if is_halving { 0.5 } else { newer.value / (newer.value - older.value) }
     at = newer.at + share * (older.at - newer.at)
-    if (at - newer.at).abs() < 1e-15 { break }
+    if (at - newer.at).abs() < least_move { break }
     value = value_at(at)
     if (value < 0.0) != (newer.value < 0.0) {
       older = copy newer
