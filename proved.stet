@@ -1,7 +1,7 @@
 // Rules about a whole run, proved of functions that call the package as a user would. Nothing
 // imports this file.
 
-import ./stepsize { Controller, Settings, Signal, Step, crosses, restarts }
+import ./stepsize { Controller, Event, Settings, Signal, Step, Verdict, crosses, restarts }
 
 // Anything that a caller can do to a run. A step may be any at all, such as one that was held while
 // stops were added, or one from another run.
@@ -13,13 +13,19 @@ pub type Action =
   | add_discontinuity(Int)
   | set_length(Int)
 
+// Being stuck counts as rejected.
+pub type Fate = accepted(List<Event>) | set_aside | rejected
+
+// A step that got a verdict. `signals` is empty if it was judged without any.
+pub data Judged { step: Step, signals: List<Signal>, fate: Fate }
+
 spec fn passes_in(action: Action, component: Size) -> Bool {
   action is :judge(_, errors, _) | :judge_with_signals(_, errors, _, _) and component < errors.size
 }
 
-// Returns the step that was accepted, if one was. A call that fails is ignored.
-fn act(edit run: Controller, action: Action) -> Step? {
-  claim if result is some(step) {
+// Makes a call, and returns the step that got a verdict, if one did. A call that fails is ignored.
+fn act(edit run: Controller, action: Action) -> Judged? {
+  claim if result is some(Judged { step, fate: :accepted(_), .. }) {
     (old run).fits(step)
       and step.to == run.position()
       and run.covered() == old run.covered() + step.ticks()
@@ -50,15 +56,18 @@ fn act(edit run: Controller, action: Action) -> Step? {
 
   {
     match action {
-      :judge(step, errors, tolerances) => if run.judge(step, errors, tolerances) is :accepted(_) {
-        return step
-      }
+      :judge(step, errors, tolerances) =>
+        return without_signals(step, run.judge(step, errors, tolerances))
       :judge_with_signals(step, errors, tolerances, signals) => {
-        if run.judge_with_signals(step, errors, tolerances, signals) is :accepted(_, _) {
-          return step
+        fate: Fate = match run.judge_with_signals(step, errors, tolerances, signals) {
+          :accepted(_, events) => :accepted(events)
+          :set_aside => :set_aside
+          :rejected(_) | :stuck(_) => :rejected
         }
+
+        return Judged { step, signals, fate }
       }
-      :not_converged(step) => _ = run.report_not_converged(step)
+      :not_converged(step) => return without_signals(step, run.report_not_converged(step))
       :add_stop(tick) => run.add_stop(tick)
       :add_discontinuity(tick) => run.add_discontinuity(tick)
       :set_length(ticks) => run.set_length(ticks)
@@ -66,6 +75,18 @@ fn act(edit run: Controller, action: Action) -> Step? {
   } catch _ {}
 
   none
+}
+
+fn without_signals(step: Step, verdict: Verdict) -> Judged {
+  Judged {
+    step,
+    signals: [],
+    fate: if verdict is :accepted(_) { :accepted([]) } else { :rejected },
+  }
+}
+
+fn accepted_step(judged: Judged?) -> Step? {
+  if judged is some(Judged { step, fate: :accepted(_), .. }) { step } else { none }
 }
 
 // Whatever the caller does, the accepted steps add up to the distance covered, and every stop that
@@ -101,7 +122,7 @@ pub fn accepted_steps(edit run: Controller, actions: [Action]) -> List<Step> {
       }
     }
 
-    if act(edit run, action) is some(step) { steps.push(step) }
+    if accepted_step(act(edit run, action)) is some(step) { steps.push(step) }
   }
 
   steps
@@ -111,24 +132,15 @@ pub fn accepted_steps(edit run: Controller, actions: [Action]) -> List<Step> {
 // accepts is shorter, until one is accepted. That holds whatever stops, restarts and lengths
 // come in between.
 pub fn retry_is_shorter(edit run: Controller, rejection: Action, actions: [Action]) -> Bool {
-  claim if succeeds { result }
+  claim result
 
-  (rejected, has_passed) = match rejection {
-    :judge(step, errors, tolerances) => (step, run.judge(step, errors, tolerances) is :accepted(_))
-    :judge_with_signals(step, errors, tolerances, signals) => (
-      step,
-      run.judge_with_signals(step, errors, tolerances, signals) is :accepted(_, _) | :set_aside,
-    )
-    :not_converged(step) => (step, run.report_not_converged(step) is :accepted(_))
-    :add_stop(_) | :add_discontinuity(_) | :set_length(_) => return true
-  }
-
-  if has_passed or run.is_stuck() { return true }
+  some(Judged { step: rejected, fate: :rejected, .. }) = act(edit run, rejection) else return true
+  if run.is_stuck() { return true }
   for action in actions {
     // Only an accepted step can raise the ceiling again.
     invariant run.ceiling() < rejected.ticks() and run.position() == rejected.from < run.end()
 
-    if act(edit run, action) is some(retry) { return is_shorter(retry, rejected) }
+    if accepted_step(act(edit run, action)) is some(retry) { return is_shorter(retry, rejected) }
   }
 
   offered = run.next_step() catch _ { return run.is_stuck() }
@@ -159,32 +171,19 @@ pub fn pass_steps(edit run: Controller, until: Int, actions: [Action]) {
       }
     }
 
-    {
-      match action {
-        :judge(step, errors, tolerances) => {
-          var trial = copy run
-          if step.to > until or trial.judge(step, errors, tolerances) is not :accepted(_) { return }
-          run = trial
-        }
-        :judge_with_signals(step, errors, tolerances, signals) => {
-          var trial = copy run
-          if step.to > until { return }
-          match trial.judge_with_signals(step, errors, tolerances, signals) {
-            :accepted(_, events) => if events.any(event => signals[event.signal].restarts) {
-              return
-            }
-            :set_aside => {}
-            :rejected(_) | :stuck(_) => return
-          }
+    if action is :set_length(_) { return }
+    if action is :add_discontinuity(tick) and tick <= until { return }
+    var after = copy run
+    if act(edit after, action) is some(judged) {
+      if judged.fate is :rejected or has_restarted(judged) or after.position() > until { return }
+    }
 
-          run = trial
-        }
-        :not_converged(_) | :set_length(_) => return
-        :add_stop(tick) => run.add_stop(tick)
-        :add_discontinuity(tick) => if tick > until { run.add_discontinuity(tick) } else { return }
-      }
-    } catch _ {}
+    run = after
   }
+}
+
+fn has_restarted(judged: Judged) -> Bool {
+  judged.fate is :accepted(events) and events.any(event => judged.signals[event.signal].restarts)
 }
 
 // Sets a length while a step is held, and returns whether that step is then refused. That's so
@@ -218,7 +217,7 @@ pub fn steps_after_adding(
     invariant if run.position() < discontinuity { run.is_discontinuity(discontinuity) }
     invariant if run.position() == discontinuity { run.is_cautious() }
 
-    if act(edit run, action) is some(step) { steps.push(step) }
+    if accepted_step(act(edit run, action)) is some(step) { steps.push(step) }
   }
 
   steps
@@ -300,34 +299,6 @@ pub fn step_after(start: Int, end: Int, settings: Settings, actions: [Action]) -
   run.next_step()
 }
 
-// A step that got a verdict. `signals` is empty if it was judged without any.
-pub data Judged { step: Step, signals: List<Signal>, is_accepted: Bool }
-
-// Returns the step that got a verdict, if one did. A call that fails is ignored.
-fn judged(edit run: Controller, action: Action) -> Judged? {
-  {
-    match action {
-      :judge(step, errors, tolerances) => {
-        is_accepted = run.judge(step, errors, tolerances) is :accepted(_)
-        return Judged { step, signals: [], is_accepted }
-      }
-      :judge_with_signals(step, errors, tolerances, signals) => {
-        is_accepted = run.judge_with_signals(step, errors, tolerances, signals) is :accepted(_, _)
-        return Judged { step, signals, is_accepted }
-      }
-      :not_converged(step) => {
-        is_accepted = run.report_not_converged(step) is :accepted(_)
-        return Judged { step, signals: [], is_accepted }
-      }
-      :add_stop(tick) => run.add_stop(tick)
-      :add_discontinuity(tick) => run.add_discontinuity(tick)
-      :set_length(ticks) => run.set_length(ticks)
-    }
-  } catch _ {}
-
-  none
-}
-
 // Returns the next step that gets a verdict, and if that starts a search, the rest of its trials.
 // Whatever the caller does, they're within the bound, and one that crosses is only accepted if it's
 // one tick long, or the trial one tick shorter didn't cross.
@@ -340,7 +311,7 @@ pub fn trials_of_search(edit run: Controller, actions: [Action]) -> List<Judged>
   }
 
   claim every trial in result {
-    if trial.is_accepted and crosses(trial.signals) {
+    if trial.fate is :accepted(_) and crosses(trial.signals) {
       trial.step.ticks() == 1 or was_clear(result, trial.step.from, trial.step.to - 1)
     }
   }
@@ -351,7 +322,7 @@ pub fn trials_of_search(edit run: Controller, actions: [Action]) -> List<Judged>
   var trials = List<Judged>()
   for action in actions {
     invariant run.is_searching() == (trials.size > 0)
-    invariant every trial in trials { not trial.is_accepted }
+    invariant every trial in trials { trial.fate is not :accepted(_) }
     invariant if run.is_searching() {
       crosses(trials[0].signals)
         and trials.size + run.trials_left() == 2 * trials[0].step.ticks().bit_width() + 4
@@ -360,7 +331,7 @@ pub fn trials_of_search(edit run: Controller, actions: [Action]) -> List<Judged>
     invariant run.longest_clear() == 0
       or was_clear(trials, run.position(), run.position() + run.longest_clear())
 
-    if judged(edit run, action) is some(trial) { trials.push(trial) }
+    if act(edit run, action) is some(trial) { trials.push(trial) }
     if trials.size > 0 and not offers_trial(run) { break }
   }
 
