@@ -1,5 +1,6 @@
-// Rules about a whole run, proved of functions that call the package as a user would. Nothing
-// imports this file.
+// Rules about a whole run, proved of functions that call the package as a user would. Each
+// `pub fn` is named for the rule that it proves, and returns whatever its claims need to state
+// that. Nothing imports this file.
 
 import ./stepsize { Controller, Event, Settings, Signal, Step, Verdict, crosses, restarts }
 
@@ -92,7 +93,7 @@ fn accepted_step(judged: Judged?) -> Step? {
 // Whatever the caller does, the accepted steps add up to the distance covered, and every stop that
 // the run has got to is where one of them ended. None leaves a sliver before a stop, unless it
 // ends a search, and a stuck run stays stuck.
-pub fn accepted_steps(edit run: Controller, actions: [Action]) -> List<Step> {
+pub fn steps_add_up_and_land_on_stops(edit run: Controller, actions: [Action]) -> List<Step> {
   claim result.sum(step => step.to - step.from) == run.position() - old run.position()
   claim run.covered() - old run.covered() == run.position() - old run.position()
   claim every tick: Int {
@@ -155,7 +156,7 @@ fn is_shorter(retry: Step, rejected: Step) -> Bool {
 // it doesn't pass `until`. If it has no discontinuity up to there, it's left with at least a tenth
 // of the length that it allowed at first. It may begin in any state, so that's a tenth of the most
 // since the last rejection, restart or length that was set.
-pub fn pass_steps(edit run: Controller, until: Int, actions: [Action]) {
+pub fn passing_errors_leave_a_tenth(edit run: Controller, until: Int, actions: [Action]) {
   spec is_smooth = every tick: Int {
     if (old run).is_discontinuity(tick) { tick > until }
   }
@@ -188,7 +189,7 @@ fn has_restarted(judged: Judged) -> Bool {
 
 // Sets a length while a step is held, and returns whether that step is then refused. That's so
 // exactly if it's longer than the new length.
-pub fn is_stale_after_setting(edit run: Controller, held: Step, ticks: Int) -> Bool {
+pub fn set_length_only_refuses_longer_steps(edit run: Controller, held: Step, ticks: Int) -> Bool {
   claim if succeeds and (old run).fits(held) { result == (held.ticks() > run.allowed()) }
 
   run.set_length(ticks)
@@ -199,7 +200,7 @@ pub fn is_stale_after_setting(edit run: Controller, held: Step, ticks: Int) -> B
 
 // Adds a discontinuity, and returns the accepted steps from then on. Whatever comes in between, the
 // one that starts at the discontinuity is no longer than first_step, or min_step if that's more.
-pub fn steps_after_adding(
+pub fn step_from_discontinuity_is_short(
   edit run: Controller,
   discontinuity: Int,
   actions: [Action],
@@ -226,7 +227,7 @@ pub fn steps_after_adding(
 // Takes a step twice, once with a discontinuity at its end, and returns the run after each. The
 // restart allows a tenth of what the other run does, within first_step and min_step, whether the
 // discontinuity was added ahead of time or on getting there.
-pub fn runs_without_and_with_restart(
+pub fn restart_allows_a_tenth(
   run: Controller,
   step: Step,
   errors: [F64],
@@ -244,7 +245,7 @@ pub fn runs_without_and_with_restart(
 
 // Takes a step onto a discontinuity twice, and returns the run after each. One gets a later stop
 // before it restarts, and the other doesn't. They allow the same length, whatever stops they had.
-pub fn restarts_without_and_with_stop(
+pub fn restart_ignores_later_stops(
   run: Controller,
   step: Step,
   errors: [F64],
@@ -280,7 +281,12 @@ fn restart_after(
 
 // Starts a run, and returns the step that it offers after some calls. If a component limits that
 // step, it's one that a call passed in.
-pub fn step_after(start: Int, end: Int, settings: Settings, actions: [Action]) -> Step? {
+pub fn limit_names_a_real_component(
+  start: Int,
+  end: Int,
+  settings: Settings,
+  actions: [Action],
+) -> Step? {
   claim if succeeds and result is some(step) and step.limit is :component(component) {
     actions.any(action => passes_in(action, component))
   }
@@ -302,7 +308,7 @@ pub fn step_after(start: Int, end: Int, settings: Settings, actions: [Action]) -
 // Returns the next step that gets a verdict, and if that starts a search, the rest of its trials.
 // Whatever the caller does, they're within the bound, and one that crosses is only accepted if it's
 // one tick long, or the trial one tick shorter didn't cross.
-pub fn trials_of_search(edit run: Controller, actions: [Action]) -> List<Judged> {
+pub fn search_is_bounded_and_exact(edit run: Controller, actions: [Action]) -> List<Judged> {
   proved require not run.is_searching()
 
   claim if result.first() is some(first) {
@@ -352,7 +358,7 @@ spec fn was_clear(trials: [Judged], from: Int, to: Int) -> Bool {
 // Judges each trial that's offered by the next errors and signals, until one is accepted. Returns
 // the run then, and one that made no search, but took that step to a stop, or to a discontinuity
 // if the event restarts. They're left in the same state.
-pub fn runs_after_event_and_stop(
+pub fn search_leaves_no_trace(
   run: Controller,
   outcomes: [(List<F64>, List<Signal>)],
   tolerances: [F64],
