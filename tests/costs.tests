@@ -1,8 +1,7 @@
 // How many trials a search takes, through the public interface only.
 
 import stepsize { Controller, Direction, Settings, Signal }
-
-const billion = 1_000_000_000
+import ./helpers { billion }
 
 // The count includes the first trial and the last.
 data Found { tick: Int, direction: Direction, trials: Int }

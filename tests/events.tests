@@ -1,10 +1,9 @@
 // Finding events, through the public interface only.
 
-import stepsize { Controller, Event, Limit, Settings, Signal, SignalVerdict, Step, Stuck }
+import stepsize { Controller, Event, Settings, Signal, SignalVerdict, Step, Stuck }
+import ./helpers { lengths_and_limits, offer }
 
 const usual = Settings { error_order: 2.0, first_step: 1000, max_step: 1000 }
-
-fn offer(run: Controller) -> Step { run.next_step() else panic("the run has ended") }
 
 fn rose(signal: Size) -> Event { Event { signal, direction: :rising } }
 
@@ -46,23 +45,22 @@ fn events_by_tick(taken: [Taken]) -> List<(Int, List<Event>)> {
   taken.filter(one => not one.events.is_empty()).map(one => (one.step.to, one.events))
 }
 
-fn lengths_and_limits(taken: [Taken]) -> List<(Int, Limit)> {
-  taken.map(one => (one.step.ticks(), one.step.limit))
-}
+fn steps_of(taken: [Taken]) -> List<Step> { taken.map(one => one.step) }
 
 test "an event is found to the tick, and the run goes on as from a stop" {
   taken = finish(Controller(0, 10_000, usual), step => [line(step, 2500.5)])
   expect taken[..3].map(one => one.step.to) == [1000, 2000, 2501]
   expect taken[2].set_aside[0].to == 3000 and taken[2].set_aside.size + 1 <= 6
   expect not taken[2].step.ends_at_stop
-  expect lengths_and_limits(taken[2..4]) == [(501, :event), (938, :max_step)]
+  expect lengths_and_limits(steps_of(taken[2..4])) == [(501, :event), (938, :max_step)]
   expect events_by_tick(taken) == [(2501, [rose(0)])]
 }
 
 test "an event restarts the run if its signal says so" {
   taken =
     finish(Controller(0, 10_000, usual), step => [Signal { ..line(step, 2500.5), restarts: true }])
-  expect lengths_and_limits(taken[2..5]) == [(501, :event), (100, :restart), (494, :growth)]
+  expect lengths_and_limits(steps_of(taken[2..5]))
+    == [(501, :event), (100, :restart), (494, :growth)]
   expect taken[5].step.ticks() == 987
 }
 
@@ -157,7 +155,9 @@ test "an event may fall on a stop, or nearer than min_step to one or to the step
   expect events_by_tick(taken) == [(tick, [rose(0)])]
   expect taken[2].step.from == 2000 and taken[2].step.to == tick and taken[2].step.limit == :event
   expect taken[2].step.ends_at_stop == (tick == 3000)
-  if tick == 2999 { expect lengths_and_limits(taken[3..4]) == [(1, :stop)] }
+  if tick == 2999 {
+    expect lengths_and_limits(steps_of(taken[3..4])) == [(1, :stop)]
+  }
 }
 
 test "an event may fall on the end" {
@@ -258,7 +258,8 @@ test "a stop inside the shortest trial that crossed ends the search" {
   run.add_stop(2200)
   expect pass(edit run, held) fails :stale_step
   taken = finish(run, step => [line(step, 2500.5)])
-  expect lengths_and_limits(taken[..1]) == [(200, :stop)] and taken[0].set_aside.is_empty()
+  expect lengths_and_limits(steps_of(taken[..1])) == [(200, :stop)]
+    and taken[0].set_aside.is_empty()
   expect taken[1].set_aside[0].to == 3175 and events_by_tick(taken) == [(2501, [rose(0)])]
 }
 

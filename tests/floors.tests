@@ -1,21 +1,9 @@
 // What README.md says of errors that have a floor, through the public interface only.
 
-import stepsize { Controller, Filter, Settings, Step }
+import stepsize { Controller, Filter, Settings }
+import ./helpers { billion, offer, take_steps }
 
-const billion = 1_000_000_000
 const fifth_order = Settings { error_order: 5.0, first_step: 1_000_000 }
-
-fn offer(run: Controller) -> Step { run.next_step() else panic("the run has ended") }
-
-// Takes up to `most` steps with this error, and returns how many it took.
-fn count_steps(edit run: Controller, error: F64, most: Size) -> Size {
-  for count in 0..most {
-    step = run.next_step() else return count
-    expect run.judge(step, [error], [1.0]) is :accepted(_)
-  }
-
-  most
-}
 
 // A run with a stop every million ticks.
 fn with_stops(settings: Settings, end: Int) -> Controller {
@@ -28,19 +16,19 @@ test "a floor just over the advised bound holds a run at one tick, and one just 
   var held = Controller(0, billion, fifth_order)
   held.set_length(1)
   var free = copy held
-  expect count_steps(edit held, 0.011, 20_000) == 20_000
+  expect take_steps(edit held, 20_000, 0.011).size == 20_000
   expect held.position() == 20_000 and not held.is_stuck()
-  expect count_steps(edit free, 0.01, 20_000) == 69
+  expect take_steps(edit free, 20_000, 0.01).size == 69
 }
 
 test "regular stops make a floor costly, unless it's under the advised bound" {
   settings = Settings { ..fifth_order, first_step: 1000 }
   var without = Controller(0, billion, settings)
-  expect count_steps(edit without, 0.3, 100_000) == 1290
+  expect take_steps(edit without, 100_000, 0.3).size == 1290
 
   (floor, steps) = each((0.3, 57_585), (0.01, 1029))
   var run = with_stops(settings, billion)
-  expect count_steps(edit run, floor, 100_000) == steps
+  expect take_steps(edit run, 100_000, floor).size == steps
 }
 
 test "a run whose right length is just under min_step wastes a third of its solves" {
@@ -79,7 +67,7 @@ test "under the advised bound, a run gets from one tick back to one step for eac
   // A rejection between two close stops takes the run down to one tick.
   run.add_stop(10_000)
   run.add_stop(10_002)
-  while run.position() < 10_000 { _ = count_steps(edit run, floor, 1) }
+  while run.position() < 10_000 { _ = take_steps(edit run, 1, floor) }
   _ = if has_broken_down {
     run.report_not_converged(offer(run))
   } else {
@@ -87,9 +75,9 @@ test "under the advised bound, a run gets from one tick back to one step for eac
   }
 
   expect offer(run).ticks() == 1
-  _ = count_steps(edit run, floor, 500)
+  _ = take_steps(edit run, 500, floor)
   for _ in 0..100 {
     expect offer(run).ticks() == 1_000_000
-    _ = count_steps(edit run, floor, 1)
+    _ = take_steps(edit run, 1, floor)
   }
 }

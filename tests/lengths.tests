@@ -1,30 +1,15 @@
 // Setting the length in mid-run, through the public interface only.
 
-import stepsize { Controller, Filter, Limit, Settings, Signal, Step, Stuck, Verdict }
+import stepsize { Controller, Filter, Limit, Settings, Signal, Stuck }
+import ./helpers { next_steps, offer, report }
 
 const usual = Settings { error_order: 2.0, first_step: 100, max_step: 20_000 }
-
-fn offer(run: Controller) -> Step { run.next_step() else panic("the run has ended") }
-
-// Judges the next step by one error, with a tolerance of 1.
-fn report(edit run: Controller, error: F64) -> Verdict { run.judge(offer(run), [error], [1.0]) }
 
 // A run whose first step has been accepted.
 fn started(settings: Settings = usual) -> Controller {
   var run = Controller(0, 100_000, settings)
   _ = report(edit run, 0.0)
   run
-}
-
-// The lengths and limits of the next steps, if they have no error.
-fn next_steps(take run: Controller, count: Size) -> List<(Int, Limit)> {
-  var steps = List<(Int, Limit)>()
-  for _ in 0..count {
-    steps.push((offer(run).ticks(), offer(run).limit))
-    _ = report(edit run, 0.0)
-  }
-
-  steps
 }
 
 test "a length that's set is evened out, and the errors go on from it" {

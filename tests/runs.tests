@@ -1,6 +1,7 @@
 // Whole runs with generated settings and events, through the public interface only.
 
-import stepsize { Controller, Filter, Settings, Step }
+import stepsize { Controller, Filter, Settings }
+import ./helpers { offer }
 
 type Offset = Int where 0 <= it <= 300
 type Error = small(u8) | any(F64) | nan | infinite
@@ -79,7 +80,7 @@ type Call = ask | pass | reject | stop(Near) | discontinuity(Near) | length(Near
 
 test "a step that's held keeps the rules, or is refused and changes nothing" (calls: List<Call>) {
   var run = Controller(0, 200, Settings { error_order: 1.0, first_step: 10, max_step: 12 })
-  var stops: List<Int> = [200], held: Step = run.next_step() else panic("the run isn't empty")
+  var stops: List<Int> = [200], held = offer(run)
   var was_judged = false
   for call in calls {
     offered = run.next_step() else break
@@ -151,7 +152,7 @@ test "a step only gets shorter for a reason, and its limit names that reason" (
 
   var run = Controller(0, 1 << 62, settings)
   for trial in trials {
-    step = run.next_step() else panic("the end is out of reach")
+    step = offer(run)
     verdict = match trial {
       :error(headroom) => run.judge(step, [0.0, 0.25.powi(headroom)], [1.0, 1.0])
       :exact => run.judge(step, [0.0, 0.0], [1.0, 1.0])
@@ -159,7 +160,7 @@ test "a step only gets shorter for a reason, and its limit names that reason" (
     }
 
     if verdict is :stuck(_) { break }
-    next = run.next_step() else panic("the end is out of reach")
+    next = offer(run)
     if next.ticks() < step.ticks() {
       // From 4 on, the step could have been over ten times as long, even with the margin.
       expect trial is :error(-6..=3) | :not_converged
@@ -182,7 +183,7 @@ test "errors that pass never take a step under a tenth of the longest since a re
 
   var run = Controller(0, 1 << 62, settings), most = 0
   for trial in trials {
-    step = run.next_step() else panic("the end is out of reach")
+    step = offer(run)
     most = max(most, step.ticks())
     expect 10 * step.ticks() >= most
     verdict = match trial {
@@ -228,7 +229,7 @@ test "a run goes on the same, whether stops were added before a restart or after
   late.add_discontinuity(500)
   for gap in gaps { early.add_stop(500 + gap) }
   while early.position() < 500 {
-    step = early.next_step() else panic("the discontinuity comes first")
+    step = offer(early)
     _ = early.judge(step, [0.0], [1.0])
     _ = late.judge(step, [0.0], [1.0])
   }

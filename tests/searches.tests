@@ -1,7 +1,8 @@
 // Generated runs with signals, against a model that lists each search's trials, and against a twin
 // run that has no signals and is given a stop wherever an event turns out to be.
 
-import stepsize { Controller, Filter, Settings, Signal, Step }
+import stepsize { Controller, Filter, Settings, Signal }
+import ./helpers { offer }
 
 type Near = Int where 0 <= it <= 60
 type Error = Int where 0 <= it <= 8
@@ -10,8 +11,6 @@ type Error = Int where 0 <= it <= 8
 type Call = pass(Error, i8, Bool) | reject | stop(Near) | discontinuity(Near)
 
 data Seen { to: Int, crossed: Bool }
-
-fn offer(run: Controller) -> Step { run.next_step() else panic("the run has ended") }
 
 test "searches keep their rules and leave no trace, whatever happens" (
   calls: List<(Call, List<i8>)>,
