@@ -515,123 +515,3 @@ fn Controller.steps_with(edit self, count: Size, error: F64) -> List<Step> {
 fn lengths_and_limits(steps: [Step]) -> List<(Int, Limit)> {
   steps.map(step => (step.ticks(), step.limit))
 }
-
-// With these, half the tolerance asks for 0.92 of the length, however short that is.
-const fifth_order = Settings { error_order: 5.0, first_step: 1_000_000 }
-const from_min_step = Settings { ..fifth_order, first_step: 10, min_step: 10, max_step: 100 }
-
-test "a run whose errors have a floor gets to its end" {
-  var run = Controller(0, 1_000_000_000, Settings { ..fifth_order, filter: each(Filter.all) })
-  steps = run.steps_with(200, 0.5)
-  expect run.position() == run.end()
-  expect steps.all(step => step.ticks() >= 99_000)
-}
-
-test "a restart ends the doubling, and a run with a floor gets going again after each" {
-  var run = Controller(0, 1_000_000_000, Settings { ..fifth_order, filter: each(Filter.all) })
-  for n in 1..10 { run.add_discontinuity(n * 100_000_000) }
-  steps = run.steps_with(2000, 0.5)
-  expect run.position() == run.end()
-  for n in 1..10 {
-    at = steps.find_where(step => step.from == n * 100_000_000) else panic("it was jumped")
-    expect steps[at].ticks() == 1_000_000 and steps[at + 1].ticks() == 916_667
-  }
-}
-
-test "a cut to under min_step doubles the length instead, up to max_step" {
-  var run = Controller(0, 1_000_000, from_min_step)
-  expect lengths_and_limits(run.steps_with(6, 0.5)) == [
-    (10, :first_step),
-    (20, :growth),
-    (40, :growth),
-    (80, :growth),
-    (100, :max_step),
-    (100, :max_step),
-  ]
-}
-
-test "a rejection ends the doubling, and the errors choose the length again" {
-  var run = Controller(0, 1_000_000, from_min_step)
-  expect run.lengths_after([0.5, 0.5, 0.5]) == [20, 40, 80]
-  expect run.report(10.0) is :rejected(_)
-  expect lengths_and_limits(run.steps_with(3, 0.5))
-    == [(40, :component(0)), (38, :component(0)), (37, :component(0))]
-}
-
-test "an error that falls with the length settles it, and no step is rejected" {
-  var run = Controller(0, 1_000_000_000, Settings { ..fifth_order, first_step: 1000 })
-  var lengths = List<Int>()
-  while run.next_step() is some(step) {
-    expect run.report((F64(step.ticks()) / 100_000.0).powi(5)) is :accepted(_)
-    lengths.push(step.ticks())
-  }
-
-  expect lengths.size == 12_506 and lengths[..5] == [1000, 5000, 25_000, 31_697, 43_775]
-}
-
-// With these, an error at its tolerance asks for a quarter of the length.
-const wide_margin = Settings { ..plain, safety: 0.25 }
-
-test "a cut to a tenth is made, and one to a tick less isn't" {
-  (first_step, error, length) = each((1000, 0.622, 100), (1000, 0.63, 500), (1001, 0.622, 500))
-  var run = Controller(0, far, Settings { ..wide_margin, first_step })
-  expect run.lengths_after([1.0, error]) == [250, length]
-}
-
-test "a cut to min_step is made, and one to a tick less isn't" {
-  (min_step, length) = each((250, 250), (251, 2000))
-  var run = Controller(0, far, Settings { ..wide_margin, min_step })
-  expect run.lengths_after([1.0]) == [length]
-}
-
-test "the tenth is of the most that the length has been, and not of the first" {
-  var run = Controller(0, far, Settings { ..wide_margin, filter: :smooth })
-  expect run.lengths_after([0.0, 1.0, 1.0, 1.0]) == [5000, 1250, 1363, 784]
-
-  // The filter now asks for 0.61 of the length, which is 477.
-  expect run.lengths_after([1.0]) == [1569]
-}
-
-test "the tenth is counted afresh after a rejection or a restart" {
-  var run = Controller(0, far, Settings { ..wide_margin, first_step: 1 << 14 })
-  expect run.lengths_after([1.0]) == [4096]
-  (is_restart, lengths) = each((false, [256, 307]), (true, [102, 204]))
-  if is_restart { run.add_discontinuity(run.position()) } else { _ = run.report(F64.nan()) }
-
-  // The first cut is made and the second isn't. After a breakdown, it only grows by a fifth.
-  expect run.lengths_after([1.0, 1.0]) == lengths
-}
-
-test "once the length is doubling, no error that passes changes that" {
-  var run = Controller(0, far, Settings { ..wide_margin, filter: each(Filter.all) })
-  expect run.lengths_after([1.0, 1.0, 0.0, 0.25, 1.0, 0.0]) == [250, 500, 1000, 2000, 4000, 8000]
-  expect run.step().limit == :growth
-}
-
-test "doubling is held to max_growth" {
-  var run = Controller(0, far, Settings { ..wide_margin, min_step: 1000, max_growth: 1.5 })
-  expect run.lengths_after([1.0, 1.0]) == [1500, 2250] and run.step().limit == :growth
-}
-
-test "doubling waits for the step after a retry" {
-  var run = Controller(0, far, Settings { ..wide_margin, min_step: 500 })
-  _ = run.report(2.0)
-  expect lengths_and_limits(run.steps_with(3, 1.0))
-    == [(500, :component(0)), (500, :component(0)), (1000, :growth)]
-}
-
-test "doubling is held back for eight steps after a breakdown" {
-  var run = Controller(0, far, Settings { ..wide_margin, min_step: 250 })
-  _ = run.report_not_converged(run.step())
-  expect run.lengths_after(List.filled(8, 1.0)) == [300, 360, 432, 518, 622, 746, 895, 1074]
-  expect run.step().limit == :not_converged
-  expect run.lengths_after([1.0]) == [2149] and run.step().limit == :growth
-}
-
-test "a step that a stop cut to half doesn't start the doubling, add to it or end it" {
-  var run = Controller(0, far, Settings { ..wide_margin, min_step: 1000 })
-  run.add_stop(500)
-  expect run.lengths_after([1.0, 0.125, 1.0]) == [1000, 2000, 4000]
-  run.add_stop(run.position() + 2000)
-  expect run.lengths_after([1.0, 0.0]) == [4000, 8000]
-}

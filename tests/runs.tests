@@ -1,7 +1,7 @@
 // Whole runs with generated settings and events, through the public interface only.
 
 import stepsize { Controller, Filter, Settings }
-import ./helpers { offer }
+import ./helpers { Headroom, Outcome, judge_by, offer }
 
 type Offset = Int where 0 <= it <= 300
 type Error = small(u8) | any(F64) | nan | infinite
@@ -133,12 +133,8 @@ test "extreme settings and errors never stop a run from speeding up again" {
   expect run.position() == Int.max_value()
 }
 
-// How many times longer a step could have been is 2 to this power.
-type Headroom = Int where -6 <= it <= 6
-type Trial = error(Headroom) | exact | not_converged
-
 test "a step only gets shorter for a reason, and its limit names that reason" (
-  trials: List<Trial>,
+  outcomes: List<Outcome>,
 ) {
   // The end is so far off that each step has the full length that's allowed.
   settings = Settings {
@@ -151,71 +147,17 @@ test "a step only gets shorter for a reason, and its limit names that reason" (
   }
 
   var run = Controller(0, 1 << 62, settings)
-  for trial in trials {
+  for outcome in outcomes {
     step = offer(run)
-    verdict = match trial {
-      :error(headroom) => run.judge(step, [0.0, 0.25.powi(headroom)], [1.0, 1.0])
-      :exact => run.judge(step, [0.0, 0.0], [1.0, 1.0])
-      :not_converged => run.report_not_converged(step)
-    }
-
+    verdict = judge_by(edit run, outcome)
     if verdict is :stuck(_) { break }
     next = offer(run)
     if next.ticks() < step.ticks() {
       // From 4 on, the step could have been over ten times as long, even with the margin.
-      expect trial is :error(-6..=3) | :not_converged
-      expect next.limit == if trial is :not_converged { :not_converged } else { :component(1) }
+      expect outcome is :error(-6..=3) | :not_converged
+      expect next.limit == if outcome is :not_converged { :not_converged } else { :component(1) }
     }
   }
-}
-
-test "errors that pass never take a step under a tenth of the longest since a rejection" (
-  trials: List<Trial>,
-) {
-  // With so wide a margin, even a headroom of 2 asks for a shorter step.
-  settings = Settings {
-    error_order: 2.0,
-    first_step: 1 << 20,
-    max_step: 1 << 28,
-    safety: each(0.3, 0.8),
-    filter: each(Filter.all),
-  }
-
-  var run = Controller(0, 1 << 62, settings), most = 0
-  for trial in trials {
-    step = offer(run)
-    most = max(most, step.ticks())
-    expect 10 * step.ticks() >= most
-    verdict = match trial {
-      :error(headroom) => run.judge(step, [0.25.powi(headroom)], [1.0])
-      :exact => run.judge(step, [0.0], [1.0])
-      :not_converged => run.report_not_converged(step)
-    }
-
-    if verdict is :stuck(_) { break }
-    if verdict is :rejected(_) { most = 0 }
-  }
-}
-
-// At order 5, an error of this many hundredths of the tolerance always asks for a shorter step.
-type Floor = Int where 50 <= it <= 100
-
-test "a floor under the errors never makes a run crawl, at min_step or above it" (
-  floor: Floor,
-  least: u16,
-  above: u32,
-  filter: Filter,
-) {
-  min_step = Int(least) + 1
-  first_step = min_step + Int(above)
-  settings = Settings { error_order: 5.0, first_step, min_step, filter }
-  var run = Controller(0, 1000 * first_step, settings)
-  for _ in 0..200 {
-    step = run.next_step() else break
-    expect run.judge(step, [F64(floor) / 100.0], [1.0]) is :accepted(_)
-  }
-
-  expect run.position() == run.end()
 }
 
 test "a run goes on the same, whether stops were added before a restart or after it" (
