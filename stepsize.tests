@@ -38,13 +38,6 @@ test "one stray error moves the length less once there are others to go by" {
   expect run.lengths_after([1.0, 1.0, 0.25]) == [1000, 1000, length]
 }
 
-test "the approach to a stop doesn't disturb the steps after it" {
-  var run = Controller(0, far, Settings { ..plain, filter: each(Filter.all) })
-  run.add_stop(3100)
-  for _ in 0..4 { _ = run.report(F64(run.step().ticks()) / 1000.5) }
-  expect run.position() == 3100 and run.step().ticks() == 1000
-}
-
 test "growth is held to max_growth and max_step" {
   var run = Controller(0, far, Settings { ..plain, max_growth: 2.0, max_step: 5000 })
   expect run.lengths_after([0.0, 0.0, 0.0, 0.0]) == [2000, 4000, 5000, 5000]
@@ -116,93 +109,6 @@ test "a failure between two close stops gets the run stuck, and no stop or resta
   }
 
   panic("the run was freed")
-}
-
-test "a run lands on each stop and on its end" {
-  var run = Controller(0, 3000, Settings { ..plain, max_step: 1000 }), ends = List<(Int, Bool)>()
-  for stop in [9000, 1100, 0, 1101] { run.add_stop(stop) }
-  while run.next_step() is some(step) {
-    _ = run.judge(step, [0.0], [1.0])
-    ends.push((step.to, step.ends_at_stop))
-  }
-
-  expect ends == [(550, false), (1100, true), (1101, true), (2051, false), (3000, true)]
-  expect run.add_stop(2999) fails :stop_is_behind(2999)
-}
-
-test "the noise in a tiny step between two stops doesn't slow the run" {
-  var run = Controller(0, far, plain)
-  run.add_stop(1)
-  expect run.lengths_after([0.01]) == [1000]
-}
-
-test "a step that a stop cut short sets the next length only if it's over half of what's allowed" {
-  (stop, next) = each((512, 1024), (513, 513))
-  var run = Controller(0, far, Settings { ..plain, first_step: 1024 })
-  run.add_stop(stop)
-  expect run.lengths_after([1.0]) == [next]
-}
-
-test "a step that a stop cut short is still retried shorter" {
-  var run = Controller(0, far, plain)
-  run.add_stop(400)
-  expect run.lengths_after([2.0]) == [200]
-}
-
-test "a step goes stale once it's judged, or has a stop inside it" {
-  var run = Controller(0, far, plain)
-  step = run.step()
-  match each(0..3) {
-    0 => _ = run.report(0.5)
-    1 => _ = run.report(2.0)
-    else => run.add_stop(999)
-  }
-
-  expect run.judge(step, [0.0], [1.0]) fails :stale_step
-}
-
-test "a stop that's added well beyond a step doesn't spoil it" {
-  var run = Controller(0, far, plain)
-  step = run.step()
-  run.add_stop(each(1999, 2000, 2001, 50_001))
-  expect run.judge(step, [0.0], [1.0]) is :accepted(_)
-}
-
-test "a step goes stale if it would leave a sliver before a new stop" {
-  (stop, evened) = each((1001, 501), (1500, 750), (1998, 999))
-  var run = Controller(0, far, plain)
-  held = run.step()
-  if each(false, true) { run.add_stop(stop) } else { run.add_discontinuity(stop) }
-  expect run.judge(held, [0.0], [1.0]) fails :stale_step
-  expect run.report_not_converged(held) fails :stale_step
-  expect run.step().to == evened
-}
-
-test "a step goes stale if a stop is added at its end, and is offered again as ending at one" {
-  var run = Controller(0, far, plain)
-  held = run.step()
-  run.add_stop(1000)
-  expect run.judge(held, [0.0], [1.0]) fails :stale_step
-  again = run.step()
-  expect again.to == 1000 and again.ends_at_stop
-
-  // Now the step says so, and another stop there changes nothing.
-  run.add_discontinuity(1000)
-  expect run.judge(again, [0.0], [1.0]) is :accepted(_)
-}
-
-test "a step from a copy of the run is refused if it ends at a stop that only the copy has" {
-  var run = Controller(0, far, plain), other = copy run
-  other.add_stop(800)
-  expect run.judge(other.step(), [0.0], [1.0]) fails :stale_step
-}
-
-test "a step goes stale if a restart calls for a shorter one" {
-  var run = Controller(0, far, plain)
-  _ = run.report(1.0)
-  held = run.step()
-  run.add_discontinuity(run.position())
-  expect run.judge(held, [0.0], [1.0]) fails :stale_step
 }
 
 test "errors that can't be judged are refused" {
@@ -334,96 +240,6 @@ test "a solver that only converges up to some length wastes few steps" {
   expect wasted * 7 < accepted
 }
 
-test "a run lands on a discontinuity, and restarts at a tenth with no memory of its errors" {
-  var run = Controller(0, far, Settings { ..plain, filter: each(Filter.all) })
-  if each(false, true) { run.add_stop(4000) }
-  run.add_discontinuity(4000)
-  if each(false, true) { run.add_stop(4000) }
-  expect run.lengths_after([1.0, 1.0, 1.0, 1.0, 0.5, 0.5]) == [1000, 1000, 1000, 100, 200, 400]
-}
-
-test "a restart ends the slow growth that follows a breakdown" {
-  var run = Controller(0, far, plain)
-  _ = run.report_not_converged(run.step())
-  _ = run.report(1.0)
-  run.add_discontinuity(run.position())
-  expect run.step().ticks() == 25
-  expect run.lengths_after([0.5, 0.5]) == [50, 100]
-}
-
-test "a restart is no longer than first_step, and no shorter than min_step" {
-  (min_step, errors, length) = each((1, [0.0, 0.0], 1000), (600, [1.0, 1.0], 600))
-  var run = Controller(0, far, Settings { ..plain, min_step })
-  _ = run.lengths_after(errors)
-  run.add_discontinuity(run.position())
-  expect run.step().ticks() == length
-}
-
-test "a restart is a tenth of the allowed length, even where stops were setting the step" {
-  var run = Controller(0, far, plain)
-  run.add_discontinuity(100)
-  run.add_stop(200)
-  expect run.lengths_after([0.0]) == [100] and run.step().limit == :restart
-}
-
-// A run that's on a discontinuity at tick 1000, with a plain stop that was added at the outset or
-// on getting there.
-fn restarted_before(stop: Int, is_known_ahead: Bool) -> Controller {
-  var run =
-    Controller(0, 2_000_000, Settings { error_order: 2.0, first_step: 1000, max_step: 1000 })
-  run.add_discontinuity(1000)
-  if is_known_ahead { run.add_stop(stop) }
-  _ = run.report(0.0)
-  if not is_known_ahead { run.add_stop(stop) }
-  run
-}
-
-test "a stop one tick after a discontinuity doesn't shorten the restart" {
-  var run = restarted_before(1001, each(false, true))
-  expect lengths_and_limits(run.steps_with(4, 0.0))
-    == [(1, :stop), (100, :restart), (500, :growth), (1000, :max_step)]
-}
-
-test "a restart is evened out like any other step" {
-  var run = restarted_before(1150, each(false, true))
-  expect lengths_and_limits(run.steps_with(4, 0.0))
-    == [(75, :restart), (75, :stop), (500, :growth), (1000, :max_step)]
-}
-
-test "the end doesn't shorten a restart" {
-  var run = Controller(0, 1050, plain)
-  run.add_discontinuity(1000)
-  expect run.lengths_after([1.0]) == [50]
-}
-
-test "several discontinuities at one tick restart the run once" {
-  var run = Controller(0, far, plain)
-  run.add_discontinuity(0)
-  run.add_discontinuity(1000)
-  expect run.step().ticks() == 1000
-  expect run.lengths_after([1.0]) == [100]
-  run.add_discontinuity(1000)
-  expect run.step().ticks() == 100
-  expect run.add_discontinuity(999) fails :stop_is_behind(999)
-}
-
-test "two discontinuities a tick apart each take a tenth" {
-  var run =
-    Controller(0, 1_000_000, Settings { error_order: 2.0, first_step: 1000, max_step: 1000 })
-  run.add_discontinuity(1000)
-  run.add_discontinuity(1001)
-  expect lengths_and_limits(run.steps_with(5, 0.0))
-    == [(1000, :first_step), (1, :stop), (10, :restart), (50, :growth), (250, :growth)]
-}
-
-test "a discontinuity at the end just ends the run" {
-  var run = Controller(0, 1000, plain)
-  run.add_discontinuity(1000)
-  _ = run.report(1.0)
-  run.add_discontinuity(1000)
-  expect run.next_step() is none
-}
-
 // Judges the next step with tolerances of 1, and returns what limits the one after it.
 fn Controller.limit_after(edit self, errors: [F64]) -> Limit {
   _ = @judge(@step(), errors, List.filled(errors.size, 1.0))
@@ -499,19 +315,4 @@ test "an infinite relative tolerance doesn't reject a component that stays at ze
   allowed = tolerance(1e-6, F64.infinity(), 0.0, 0.0)
   expect run.judge(run.step(), [0.0], [allowed]) is :accepted(_)
   expect allowed == 1e-6
-}
-
-// Gives each of the next steps the same error, and returns them. It stops early at the end.
-fn Controller.steps_with(edit self, count: Size, error: F64) -> List<Step> {
-  var steps = List<Step>()
-  while steps.size < count and @next_step() is some(step) {
-    _ = @report(error)
-    steps.push(step)
-  }
-
-  steps
-}
-
-fn lengths_and_limits(steps: [Step]) -> List<(Int, Limit)> {
-  steps.map(step => (step.ticks(), step.limit))
 }

@@ -46,6 +46,9 @@ pub fn next_steps(take run: Controller, count: Size, error: F64 = 0.0) -> List<(
   lengths_and_limits(take_steps(edit run, count, error))
 }
 
+// How far ahead of the run a generated stop is.
+pub type Offset = Int where 0 <= it <= 300
+
 // How many times longer a step could have been, at order 2, is 2 to this power.
 pub type Headroom = Int where -6 <= it <= 6
 

@@ -1,9 +1,8 @@
 // Whole runs with generated settings and events, through the public interface only.
 
 import stepsize { Controller, Filter, Settings }
-import ./helpers { Headroom, Outcome, judge_by, offer }
+import ./helpers { Offset, Outcome, judge_by, offer }
 
-type Offset = Int where 0 <= it <= 300
 type Error = small(u8) | any(F64) | nan | infinite
 type Event = error(Error) | not_converged | stop(Offset) | discontinuity(Offset) | length(Offset)
 
@@ -74,45 +73,6 @@ test "a run keeps the rules whatever happens" (
   }
 }
 
-// With so few ticks, a new stop often falls inside the held step, at its end or just after it.
-type Near = Int where 0 <= it <= 25
-type Call = ask | pass | reject | stop(Near) | discontinuity(Near) | length(Near)
-
-test "a step that's held keeps the rules, or is refused and changes nothing" (calls: List<Call>) {
-  var run = Controller(0, 200, Settings { error_order: 1.0, first_step: 10, max_step: 12 })
-  var stops: List<Int> = [200], held = offer(run)
-  var was_judged = false
-  for call in calls {
-    offered = run.next_step() else break
-    match call {
-      :ask => {
-        held = offered
-        was_judged = false
-      }
-      :stop(offset) | :discontinuity(offset) => {
-        tick = run.position() + offset
-        if call is :stop(_) { run.add_stop(tick) } else { run.add_discontinuity(tick) }
-        stops.push(tick)
-      }
-      :length(ticks) => run.set_length(ticks + 1)
-      :pass | :reject => {
-        verdict = run.judge(held, [if call is :pass { 0.5 } else { 1.5 }], [1.0]) catch misuse {
-          expect misuse == :stale_step and held != offered and run.next_step() == offered
-          continue
-        }
-
-        expect not was_judged and held.from == offered.from
-        expect held.ends_at_stop == stops.has(held.to)
-        expect not stops.any(stop => held.from < stop < held.to)
-        expect held.ends_at_stop
-          or not stops.any(stop => held.to < stop < held.to + held.ticks() - 1)
-        was_judged = true
-        if verdict is :stuck(_) { break }
-      }
-    }
-  }
-}
-
 test "extreme settings and errors never stop a run from speeding up again" {
   settings = Settings {
     error_order: each(5e-324, 1.0, 1e300),
@@ -157,31 +117,5 @@ test "a step only gets shorter for a reason, and its limit names that reason" (
       expect outcome is :error(-6..=3) | :not_converged
       expect next.limit == if outcome is :not_converged { :not_converged } else { :component(1) }
     }
-  }
-}
-
-test "a run goes on the same, whether stops were added before a restart or after it" (
-  first: u8,
-  gaps: List<Offset>,
-  headrooms: List<Headroom>,
-) {
-  settings = Settings { error_order: 2.0, first_step: Int(first) + 1 }
-  var early = Controller(0, 10_000, settings), late = copy early
-  early.add_discontinuity(500)
-  late.add_discontinuity(500)
-  for gap in gaps { early.add_stop(500 + gap) }
-  while early.position() < 500 {
-    step = offer(early)
-    _ = early.judge(step, [0.0], [1.0])
-    _ = late.judge(step, [0.0], [1.0])
-  }
-
-  for gap in gaps { late.add_stop(500 + gap) }
-  for headroom in headrooms {
-    expect early.next_step() == late.next_step()
-    step = early.next_step() else break
-    verdict = early.judge(step, [0.25.powi(headroom)], [1.0])
-    expect late.judge(step, [0.25.powi(headroom)], [1.0]) == verdict
-    if verdict is :stuck(_) { break }
   }
 }
