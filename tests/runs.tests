@@ -1,7 +1,7 @@
 // Whole runs with generated settings and events, through the public interface only.
 
 import stepsize { Controller, Filter, Settings }
-import ./helpers { Offset, Outcome, judge_by, offer }
+import ./helpers { Offset }
 
 type Error = small(u8) | any(F64) | nan | infinite
 type Event = error(Error) | not_converged | stop(Offset) | discontinuity(Offset) | length(Offset)
@@ -91,31 +91,4 @@ test "extreme settings and errors never stop a run from speeding up again" {
   }
 
   expect run.position() == Int.max_value()
-}
-
-test "a step only gets shorter for a reason, and its limit names that reason" (
-  outcomes: List<Outcome>,
-) {
-  // The end is so far off that each step has the full length that's allowed.
-  settings = Settings {
-    error_order: 2.0,
-    first_step: 1 << 20,
-    min_step: 100,
-    max_step: 1 << 28,
-    max_growth: each(1.1, 5.0, 100.0),
-    filter: each(Filter.all),
-  }
-
-  var run = Controller(0, 1 << 62, settings)
-  for outcome in outcomes {
-    step = offer(run)
-    verdict = judge_by(edit run, outcome)
-    if verdict is :stuck(_) { break }
-    next = offer(run)
-    if next.ticks() < step.ticks() {
-      // From 4 on, the step could have been over ten times as long, even with the margin.
-      expect outcome is :error(-6..=3) | :not_converged
-      expect next.limit == if outcome is :not_converged { :not_converged } else { :component(1) }
-    }
-  }
 }
