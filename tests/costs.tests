@@ -1,4 +1,4 @@
-// How many trials a search takes, through the public interface only.
+// How many trials a search takes.
 
 import stepsize { Controller, Direction, Settings, Signal }
 import ./helpers { billion }

@@ -1,4 +1,4 @@
-// Finding events, through the public interface only.
+// Finding events.
 
 import stepsize { Controller, Event, Settings, Signal, SignalVerdict, Step, Stuck }
 import ./helpers { lengths_and_limits, offer }

@@ -1,4 +1,4 @@
-// Setting the length in mid-run, through the public interface only.
+// Setting the length in mid-run.
 
 import stepsize { Controller, Filter, Limit, Settings, Signal, Stuck }
 import ./helpers { next_steps, offer, report }
