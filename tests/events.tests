@@ -1,13 +1,9 @@
-// Finding events.
+// Finding events. For how many trials that takes, see trial_counts.tests.
 
 import stepsize { Controller, Event, Settings, Signal, SignalVerdict, Step, Stuck }
-import ./helpers { lengths_and_limits, offer }
+import ./helpers { fell, lengths_and_limits, offer, rose }
 
 const usual = Settings { error_order: 2.0, first_step: 1000, max_step: 1000 }
-
-fn rose(signal: Size) -> Event { Event { signal, direction: :rising } }
-
-fn fell(signal: Size) -> Event { Event { signal, direction: :falling } }
 
 fn signal(step: Step, value_at: fn(Int) -> F64) -> Signal {
   Signal { before: value_at(step.from), after: value_at(step.to) }

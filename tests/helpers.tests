@@ -1,6 +1,6 @@
 // What the tests in this folder share. They all use the public interface only.
 
-import stepsize { Controller, Limit, Settings, Step, Verdict }
+import stepsize { Controller, Event, Limit, Settings, Step, Verdict }
 
 pub const billion = 1_000_000_000
 
@@ -45,6 +45,10 @@ pub fn lengths_and_limits(steps: [Step]) -> List<(Int, Limit)> {
 pub fn next_steps(take run: Controller, count: Size, error: F64 = 0.0) -> List<(Int, Limit)> {
   lengths_and_limits(take_steps(edit run, count, error))
 }
+
+pub fn rose(signal: Size) -> Event { Event { signal, direction: :rising } }
+
+pub fn fell(signal: Size) -> Event { Event { signal, direction: :falling } }
 
 // How far ahead of the run a generated stop is.
 pub type Offset = Int where 0 <= it <= 300
