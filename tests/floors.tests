@@ -195,15 +195,16 @@ test "regular stops make a floor costly, unless it's under the advised bound" {
   expect take_steps(edit run, 100_000, floor).size == steps
 }
 
-test "a run whose right length is just under min_step wastes a third of its solves" {
-  var run = Controller(0, 1_000_000, Settings { error_order: 2.0, first_step: 100, min_step: 100 })
+test "a run whose right length is just under min_step wastes solves, unless min_step is lowered" {
+  (min_step, steps, rejections) = each((100, 10_000, 4999), (50, 11_429, 0))
+  var run = Controller(0, 1_000_000, Settings { error_order: 2.0, first_step: 100, min_step })
   var accepted = 0, rejected = 0
   while run.next_step() is some(step) {
     verdict = run.judge(step, [(F64(step.ticks()) / 110.0).powi(2)], [1.0])
     if verdict is :accepted(_) { accepted += 1 } else { rejected += 1 }
   }
 
-  expect accepted == 10_000 and rejected == 4999
+  expect accepted == steps and rejected == rejections
 }
 
 type Order = Int where 1 <= it <= 10
