@@ -125,11 +125,11 @@ The tests, in tests/, run a real integrator on an orbit, a stiff problem and a s
 ### Steps and lengths
 - **A step that you hold can go stale.** It's refused as `:stale_step` if you add a stop inside it, at its end or less than a step after it, or if a restart or `set_length` allows less than its length. Ask for the next step again. After a stop at its end, the new step covers the same ticks, so you can reuse your trial.
 - **A stop just ahead of the run makes a short step.** If a step of `min_step` or less is rejected, the run is stuck, even if a stop or a search is what cut it short. So your solver has to cope with steps as short as one tick.
-- **`set_length` can't lengthen a retry to the rejected length, or the step from a discontinuity past `first_step`.** If you ask for that, you get the usual retry or `first_step`, and the step's `limit` says why. Your length isn't kept for later, so set it once that step is accepted.
+- **`set_length` can't lengthen a retry to the rejected length, or the step from a discontinuity past `first_step`.** If you ask for that, you get the usual retry, or the longer of `first_step` and `min_step`, and the step's `limit` says why. Your length isn't kept for later, so set it once that step is accepted.
 - **The index in a `limit` may come from several steps back.** Check it if your number of components can shrink.
 
 ### Errors that have a floor
-Some estimates never fall below a floor, such as one that counts in a solver's residual. They can pass and still ask for a shorter step every time. So errors that pass never cut the allowed length to under `min_step`, or to under a tenth of the most that it has been since the start or the last rejection, restart or `set_length`. Those two bounds are proved. An error that asks for less doubles the length instead, as does each step after it, until one of those three things happens.
+Some estimates never fall below a floor, such as one that counts in a solver's residual. They can pass and still ask for a shorter step every time. So errors that pass never cut the allowed length to under `min_step`, or to under a tenth of the most that it has been since the start or the last rejection, restart or `set_length`. Those two bounds are proved. An error that asks for less doubles the length instead, as does each step after it, until the next rejection, restart or `set_length`.
 
 - **A problem that really gets harder** may pay one more rejection for each tenfold fall in length.
 - **A run whose right length is just under `min_step` can waste a third of its solves,** since the length keeps doubling and being rejected. At order 2, with `min_step` 100 and an error of (ticks / 110)², a million ticks take 10,000 steps and 4,999 rejections. Lower `min_step` to well under the length that your errors ask for. At 50, that run has no rejections.
